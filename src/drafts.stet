@@ -1,0 +1,107 @@
+// Reads, calculates and checks one draft. Nothing here depends on other drafts, so many can be
+// prepared at once.
+import json { Json }
+import time
+import unicode
+import ./money { Amount, Euros }
+
+// The code is part of every number. It has one spelling, so that an office can't get two series.
+pub type Office = Text where is_office_code(it), "must be capital letters and digits, such as TLN1"
+
+// Text that's printed in the journal.
+pub type Label = Text where is_label(it), "must not be blank or have control characters"
+
+pub type Quantity = Int where it >= 1
+
+pub data Item { description: Label, price: Amount, quantity: Quantity = 1 }
+
+pub data Invoice {
+  office: Office,
+  id: Label,
+  client: Label,
+  service_date: time.Date,
+  items: List<Item>,
+}
+
+// `invoice` is the id of the invoice's draft, since its number may not exist yet.
+pub data CreditNote { office: Office, id: Label, invoice: Label, reason: Label, items: List<Item> }
+
+pub type Draft = invoice(Invoice) | credit_note(CreditNote)
+
+pub Draft is Json { tag = :member("type") }
+
+// A draft that has passed these checks, and the sum of its items.
+pub type Prepared { pub readonly draft: Draft, pub readonly net: Amount }
+  claim @net > 0 and @net == exact_sum(@draft.items())
+
+pub type Problem = unreadable(Text) | no_amount | too_large
+
+pub fn Problem.message(self) -> Text {
+  match self {
+    :unreadable(why) => why
+    :no_amount => "its items add up to nothing"
+    :too_large => "its items add up to more than {money.max_amount}"
+  }
+}
+
+fn is_office_code(code: Str) -> Bool {
+  not code.is_empty() and code.bytes.all(byte => byte is 'A'..='Z' | '0'..='9')
+}
+
+fn is_label(text: Str) -> Bool {
+  not unicode.trim(text).is_empty() and not text.chars.any(char => char.is_unsafe_to_print())
+}
+
+pub fn Draft.office(self) -> Str {
+  match self {
+    :invoice(invoice) => invoice.office
+    :credit_note(note) => note.office
+  }
+}
+
+pub fn Draft.id(self) -> Str {
+  match self {
+    :invoice(invoice) => invoice.id
+    :credit_note(note) => note.id
+  }
+}
+
+pub fn Draft.items(self) -> [Item] {
+  match self {
+    :invoice(invoice) => invoice.items
+    :credit_note(note) => note.items
+  }
+}
+
+spec fn exact_sum(items: [Item]) -> Euros { items.sum(item => item.price * item.quantity) }
+
+fn add_up(items: [Item]) -> Amount {
+  claim if succeeds { result == exact_sum(items) }
+
+  var sum: Amount = 0
+  for at, item in items {
+    invariant sum == exact_sum(items[..at])
+
+    cents = i128(item.price.units) * item.quantity + sum.units
+    if cents > money.max_amount.units { fail Problem.too_large }
+    sum = Euros.units(Int(cents))
+  }
+
+  sum
+}
+
+pub fn calculate(take draft: Draft) -> Prepared {
+  net = add_up(draft.items())
+  if net == 0 { fail Problem.no_amount }
+  Prepared { draft, net }
+}
+
+// Unknown fields are refused, since a misspelled "quantity" would otherwise bill for just one.
+pub fn prepare(line: [u8]) -> Prepared {
+  draft = json.decode_strict<Draft>(line) catch e {
+    // The decoder sees one line at a time, so its own line number would mislead.
+    fail Problem.unreadable("{e}".replace("line 1: ", ""))
+  }
+
+  calculate(draft)
+}

@@ -1,0 +1,36 @@
+const invoice_line = `{"type":"invoice","office":"TLN1","id":"a","client":"Jüri Õun","service_date":"2027-01-05","items":[{"description":"Deed","price":120.50},{"description":"Copy","price":3.19,"quantity":2}]}`
+const credit_line = `{"type":"credit_note","office":"TLN1","id":"b","invoice":"a","reason":"One copy too many","items":[{"description":"Copy","price":3.19}]}`
+
+test "a draft's items are added up" {
+  expect prepare(invoice_line).net == 126.88
+  expect prepare(credit_line).net == 3.19
+}
+
+// Returns what's wrong with the invoice after a change to its text.
+fn problem_after(was: Str, now: Str) -> Text {
+  _ = prepare(invoice_line.replace(was, now)) catch problem { return problem.message() }
+  "nothing"
+}
+
+test problem_after {
+  "TLN1", "tln1"                                   => `"office": must be capital letters and digits, such as TLN1`
+  "Jüri Õun", " "                                  => `"client": must not be blank or have control characters`
+  "Jüri Õun", `A\nB`                               => `"client": must not be blank or have control characters`
+  "2027-01-05", "2027-02-30"                       => `"service_date": must be a date, such as 2026-01-02`
+  "120.50", "-1"                                   => `"items[0].price": must be 0 to 1000000000000000`
+  "120.50", "120.505"                              => `"items[0].price": must have at most 2 digits after the point`
+  `"quantity":2`, `"quantity":0`                   => `"items[1].quantity": must be at least 1`
+  "quantity", "quantiy"                            => `"items[1]": quantiy isn't allowed here. Did you mean quantity?`
+  `"invoice"`, `"receipt"`                         => `"type": must be invoice or credit_note`
+  "]}", "]"                                        => `must be JSON, but ends too soon`
+  "120.50", "999999999999993.62"                   => "nothing"
+  "120.50", "999999999999993.63"                   => "its items add up to more than 1000000000000000.00"
+  `"quantity":2`, `"quantity":9223372036854775807` => "its items add up to more than 1000000000000000.00"
+}
+
+test "a draft for nothing is refused" {
+  expect prepare(credit_line.replace("3.19", "0")) fails Problem.no_amount
+  expect prepare(
+    credit_line.replace(`{"description":"Copy","price":3.19}`, "")
+  ) fails Problem.no_amount
+}
