@@ -1,0 +1,300 @@
+// One office's documents, in the order in which they were numbered. Every rule about numbers, dates
+// and credits is a claim on the Book.
+import time
+import ./drafts { CreditNote, Draft, Invoice, Label, Prepared }
+import ./money { Amount, Amounts, Euros, Percent }
+
+// A numbered draft. It belongs to the series for its office and the year of its date.
+pub data Document {
+  number: Size,
+  date: time.Date,
+  draft: Draft,
+  client: Label,
+  vat_percent: Percent,
+  amounts: Amounts,
+}
+
+pub fn Document.full_number(self) -> Text { "{@draft.office()}-{@date.year}-{@number.zero_pad(5)}" }
+
+// What the register has recorded under a number.
+pub type Outcome = issued | cancelled(reason: Text)
+
+// The outcome is none while the entry is pending.
+pub data Entry { document: Document, outcome: Outcome? = none }
+
+data SeriesEnd { number: Size, date: time.Date }
+
+pub type Book {
+  pub readonly entries: List<Entry> = [],
+  settled_count: Size = 0,
+  positions: Map<Text, Size> = Map(),        // by the draft's id
+  series_ends: Map<Int, SeriesEnd> = Map(),  // by year
+  uncredited: Map<Text, Amounts> = Map(),    // by the invoice's id
+}
+  // Each year's numbers are 1, 2, 3 and so on.
+  claim every at, entry in @entries {
+    entry.document.number == count_in_year(@entries[..at], entry.document.date.year) + 1
+  }
+
+  // Dates never go backward within a year.
+  claim every later in 0..@entries.size {
+    every earlier in 0..later {
+      in_date_order(@entries[earlier].document.date, @entries[later].document.date)
+    }
+  }
+
+  // No draft has two numbers.
+  claim every later in 0..@entries.size {
+    every earlier in 0..later {
+      @entries[earlier].document.draft.id() != @entries[later].document.draft.id()
+    }
+  }
+
+  // Credit notes never total more than their invoice, with or without VAT.
+  claim every entry in @entries {
+    if entry.document.draft is :invoice(invoice) {
+      credited_net(@entries, invoice.id) <= entry.document.amounts.net.units
+        and credited_vat(@entries, invoice.id) <= entry.document.amounts.vat.units
+    }
+  }
+
+  // A credit note comes after its invoice, which the register has recorded.
+  claim every at, entry in @entries {
+    if entry.document.draft is :credit_note(note) {
+      @positions.get(note.invoice) is some(position)
+        and position < at
+        and is_issued_invoice(@entries[position], note.invoice)
+        and @entries[position].document.date <= entry.document.date
+    }
+  }
+
+  // A document never changes once it has a number, and nor does an outcome.
+  claim every method {
+    (old @entries).size <= @entries.size and every at, entry in old @entries {
+      @entries[at].document == entry.document
+        and (entry.outcome is none or @entries[at].outcome == entry.outcome)
+    }
+  }
+
+  // The private fields agree with the entries.
+  claim @settled_count <= @entries.size
+  claim every at, entry in @entries { (entry.outcome is none) == (at >= @settled_count) }
+  claim every at, entry in @entries { @positions.get(entry.document.draft.id()) == at }
+  claim every id, at in @positions {
+    at < @entries.size and @entries[at].document.draft.id() == id
+  }
+  claim every year: Int {
+    count_in_year(@entries, year)
+      == if @series_ends.get(year) is some(end) { end.number } else { 0 }
+  }
+  claim every year, end in @series_ends { end.date.year == year }
+  claim every entry in @entries {
+    @series_ends.get(entry.document.date.year) is some(end) and entry.document.date <= end.date
+  }
+  claim every entry in @entries {
+    if entry.document.draft is :invoice(invoice) {
+      @uncredited.get(invoice.id) is some(left)
+        and left.net.units + credited_net(@entries, invoice.id) == entry.document.amounts.net.units
+        and left.vat.units + credited_vat(@entries, invoice.id) == entry.document.amounts.vat.units
+    }
+  }
+
+spec fn count_in_year(entries: [Entry], year: Int) -> Int {
+  entries.count(entry => entry.document.date.year == year)
+}
+
+spec fn in_date_order(earlier: time.Date, later: time.Date) -> Bool {
+  earlier.year != later.year or earlier <= later
+}
+
+spec fn is_issued_invoice(entry: Entry, id: Str) -> Bool {
+  entry.document.draft is :invoice(invoice) and invoice.id == id and entry.outcome is some(:issued)
+}
+
+// A pending credit note counts, since the register may have recorded it.
+spec fn counts_against(entry: Entry, invoice_id: Str) -> Bool {
+  entry.document.draft is :credit_note(note)
+    and note.invoice == invoice_id
+    and entry.outcome is not some(:cancelled(_))
+}
+
+spec fn credited_net(entries: [Entry], id: Str) -> Int {
+  entries.sum(entry => if counts_against(entry, id) { entry.document.amounts.net.units } else { 0 })
+}
+
+spec fn credited_vat(entries: [Entry], id: Str) -> Int {
+  entries.sum(entry => if counts_against(entry, id) { entry.document.amounts.vat.units } else { 0 })
+}
+
+pub type Decision =
+  | number(Document)
+  | repeat(Entry)  // The same draft has a number already.
+  | wait_for_invoice(id: Text)
+  | wait_for_batch  // It would fit if a pending credit note were cancelled.
+  | reject(Rejection)
+
+pub type Rejection =
+  | id_in_use(number: Text)
+  | service_in_future
+  | not_an_invoice(number: Text)
+  | invoice_cancelled(number: Text)
+  | more_than_invoice(left: Euros)
+
+pub fn Rejection.message(self) -> Text {
+  match self {
+    :id_in_use(number) => "a different draft with this id has the number {number}"
+    :service_in_future => "its service date is in the future"
+    :not_an_invoice(number) => "it credits {number}, which isn't an invoice"
+    :invoice_cancelled(number) => "its invoice {number} was cancelled"
+    :more_than_invoice(left) => "its invoice has only {left} left to credit, before VAT"
+  }
+}
+
+pub fn Book.new() -> Book {
+  claim result.entries.is_empty()
+
+  Book {}
+}
+
+// Returns the entries that have no outcome yet, oldest first.
+pub fn Book.pending(self) -> [Entry] { @entries[@settled_count..] }
+
+pub fn Book.find(self, id: Str) -> read Entry? { @entries[try @positions.get(id)] }
+
+// Returns the number and the date for a document that's made on `date`. If the clock has gone back,
+// the series keeps its last date.
+fn Book.next_in_series(self, date: time.Date) -> SeriesEnd {
+  end = @series_ends.get(date.year) else return SeriesEnd { number: 1, date }
+  SeriesEnd { number: end.number + 1, date: if date < end.date { end.date } else { date } }
+}
+
+// Says what should happen to a draft now. It changes nothing, so only `add` can use up a number.
+pub fn Book.decide(self, prepared: Prepared, today: time.Date) -> Decision {
+  claim if result is :number(document) {
+    @can_add(document) and document.draft == prepared.draft and document.amounts.net == prepared.net
+  }
+
+  // A good draft isn't turned away.
+  claim if @find(prepared.draft.id()) is none {
+    match prepared.draft {
+      :invoice(invoice) => invoice.service_date > today or result is :number(_)
+      :credit_note(note) => every entry in @entries {
+        if is_issued_invoice(entry, note.invoice)
+            and credited_net(@entries, note.invoice) + prepared.net.units
+              <= entry.document.amounts.net.units {
+          result is :number(_)
+        }
+      }
+    }
+  }
+
+  if @find(prepared.draft.id()) is some(entry) {
+    if entry.document.draft == prepared.draft { return :repeat(entry) }
+    return :reject(:id_in_use(entry.document.full_number()))
+  }
+
+  match prepared.draft {
+    :invoice(invoice) => @decide_invoice(invoice, prepared.net, today)
+    :credit_note(note) => @decide_credit_note(note, prepared.net, today)
+  }
+}
+
+fn Book.decide_invoice(self, invoice: Invoice, net: Amount, today: time.Date) -> Decision {
+  next = @next_in_series(today)
+  if invoice.service_date > next.date { return :reject(:service_in_future) }
+
+  vat_percent = money.vat_percent(invoice.service_date)
+  :number(Document {
+    number: next.number,
+    date: next.date,
+    draft: :invoice(invoice),
+    client: invoice.client,
+    vat_percent,
+    amounts: money.with_vat(net, vat_percent),
+  })
+}
+
+fn Book.decide_credit_note(self, note: CreditNote, net: Amount, today: time.Date) -> Decision {
+  entry = @find(note.invoice) else return :wait_for_invoice(note.invoice)
+  invoice = entry.document
+  if invoice.draft is not :invoice(_) { return :reject(:not_an_invoice(invoice.full_number())) }
+  match entry.outcome {
+    none => return :wait_for_invoice(note.invoice)
+    some(:cancelled(_)) => return :reject(:invoice_cancelled(invoice.full_number()))
+    some(:issued) => {}
+  }
+
+  left = @uncredited[note.invoice]
+  if net > left.net {
+    if @has_pending_credit(note.invoice) { return :wait_for_batch }
+    return :reject(:more_than_invoice(left.net))
+  }
+
+  next = @next_in_series(if today < invoice.date { invoice.date } else { today })
+  :number(Document {
+    number: next.number,
+    date: next.date,
+    draft: :credit_note(note),
+    client: invoice.client,
+    vat_percent: invoice.vat_percent,
+    amounts: money.credit_from(left, net, invoice.vat_percent),
+  })
+}
+
+fn Book.has_pending_credit(self, invoice_id: Str) -> Bool {
+  @pending().any(entry => entry.document.draft is :credit_note(note) and note.invoice == invoice_id)
+}
+
+// Returns whether the document may come next. All that `decide` numbers does, and one that's read
+// back from a file has to be tested.
+pub fn Book.can_add(self, document: Document) -> Bool {
+  next = @next_in_series(document.date)
+  if document.number != next.number or document.date != next.date { return false }
+  if @positions.has(document.draft.id()) { return false }
+
+  :credit_note(note) = document.draft else return true
+  entry = @find(note.invoice) else return false
+  left = @uncredited.get(note.invoice) else return false
+  entry.document.draft is :invoice(_)
+    and entry.outcome is some(:issued)
+    and entry.document.date <= document.date
+    and document.amounts.net <= left.net
+    and document.amounts.vat <= left.vat
+}
+
+pub fn Book.add(edit self, document: Document) {
+  proved require @can_add(document)
+  claim @entries == old @entries + [Entry { document }]
+
+  match document.draft {
+    :invoice(invoice) => @uncredited[invoice.id] = document.amounts
+    :credit_note(note) => {
+      edit left = @uncredited[note.invoice]
+      left.net -= document.amounts.net
+      left.vat -= document.amounts.vat
+    }
+  }
+
+  @series_ends[document.date.year] = SeriesEnd { number: document.number, date: document.date }
+  @positions[document.draft.id()] = @entries.size
+  @entries.push(Entry { document })
+}
+
+// Gives the oldest pending entry its outcome.
+pub fn Book.settle(edit self, outcome: Outcome) {
+  require not @pending().is_empty()
+  claim @entries == (old @entries).with_item_at(old @settled_count, Entry {
+    document: (old @entries)[old @settled_count].document,
+    outcome,
+  })
+
+  edit entry = @entries[@settled_count]
+  entry.outcome = outcome
+  if outcome is :cancelled(_) and entry.document.draft is :credit_note(note) {
+    edit left = @uncredited[note.invoice]
+    left.net += entry.document.amounts.net
+    left.vat += entry.document.amounts.vat
+  }
+
+  @settled_count += 1
+}

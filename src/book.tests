@@ -1,0 +1,94 @@
+import ./samples { credit, date, invoice }
+
+// Adds the draft if it may be numbered, and describes what happened.
+fn Book.offer(edit self, prepared: Prepared, today: Str = "2027-01-08") -> Text {
+  match @decide(prepared, date(today)) {
+    :number(document) => {
+      @add(document)
+      "{document.full_number()} {document.date} {document.amounts.total()}"
+    }
+    :repeat(entry) => "repeats {entry.document.full_number()}"
+    :wait_for_invoice(id) => "waits for {id}"
+    :wait_for_batch => "waits for the batch"
+    :reject(rejection) => rejection.message()
+  }
+}
+
+fn book_with_invoice() -> Book {
+  var book = Book.new()
+  _ = book.offer(invoice("a"))
+  book.settle(:issued)
+  book
+}
+
+test "each year has its own series, whose dates hold when the clock goes back" {
+  var book = Book.new()
+  expect book.offer(invoice("a"), "2026-12-31") == "TLN-2026-00001 2026-12-31 124.00"
+  expect book.offer(invoice("b"), "2027-01-02") == "TLN-2027-00001 2027-01-02 124.00"
+  expect book.offer(invoice("c"), "2027-01-01") == "TLN-2027-00002 2027-01-02 124.00"
+  expect book.offer(invoice("d"), "2026-12-30") == "TLN-2026-00002 2026-12-31 124.00"
+}
+
+test "a clock that's years ahead doesn't spoil this year's dates" {
+  var book = Book.new()
+  expect book.offer(invoice("a"), "2099-01-01") == "TLN-2099-00001 2099-01-01 124.00"
+  expect book.offer(invoice("b")) == "TLN-2027-00001 2027-01-08 124.00"
+}
+
+test "a repeat, a reused id and a future service use no number" {
+  var book = book_with_invoice()
+  expect book.offer(invoice("a")) == "repeats TLN-2027-00001"
+  expect book.offer(invoice("a", "5"))
+    == "a different draft with this id has the number TLN-2027-00001"
+  expect book.offer(invoice("b"), "2026-12-29") == "its service date is in the future"
+  expect book.offer(invoice("b")) == "TLN-2027-00002 2027-01-08 124.00"
+}
+
+test "a credit note waits until its invoice is issued, and isn't dated before it" {
+  var book = Book.new()
+  expect book.offer(credit("c", "a", "10")) == "waits for a"
+  _ = book.offer(invoice("a"))
+  expect book.offer(credit("c", "a", "10")) == "waits for a"
+  book.settle(:issued)
+  expect book.offer(credit("c", "a", "10"), "2026-12-31") == "TLN-2027-00002 2027-01-08 12.40"
+}
+
+test "a credit note in a later year gives back the VAT that its invoice charged" {
+  var book = Book.new()
+  line = samples.invoice_line("a").replace("2026-12-30", "2025-06-30")
+  expect book.offer(samples.prepared(line), "2025-07-01") == "TLN-2025-00001 2025-07-01 122.00"
+  book.settle(:issued)
+  expect book.offer(credit("c", "a", "50")) == "TLN-2027-00001 2027-01-08 61.00"
+}
+
+test "only an issued invoice can be credited" {
+  var book = book_with_invoice()
+  _ = book.offer(invoice("b"))
+  _ = book.offer(credit("c", "a", "10"))
+  book.settle(:cancelled("refused"))
+  expect book.offer(credit("d", "b", "1")) == "its invoice TLN-2027-00002 was cancelled"
+  expect book.offer(credit("d", "c", "1")) == "it credits TLN-2027-00003, which isn't an invoice"
+}
+
+test "credits stop at the invoice's amount, and a cancelled one doesn't count" {
+  var book = book_with_invoice()
+  _ = book.offer(credit("b", "a", "60"))
+  expect book.offer(credit("c", "a", "70")) == "waits for the batch"
+  book.settle(:cancelled("refused"))
+  expect book.offer(credit("c", "a", "70")) == "TLN-2027-00003 2027-01-08 86.80"
+  book.settle(:issued)
+  expect book.offer(credit("d", "a", "30.01"))
+    == "its invoice has only 30.00 left to credit, before VAT"
+  expect book.offer(credit("d", "a", "30")) == "TLN-2027-00004 2027-01-08 37.20"
+}
+
+test "a document that would break a rule can't be added" {
+  book = book_with_invoice()
+  :number(note) = book.decide(credit("b", "a", "100"), date("2027-01-08")) else panic("it fits")
+  expect book.can_add(note)
+  expect not book.can_add(Document { ..note, number: each(1, 3) })
+  expect not book.can_add(Document { ..note, date: date("2027-01-07") })
+  expect not book.can_add(Document { ..note, draft: invoice("a").draft })
+  expect not book.can_add(Document { ..note, amounts: Amounts { net: 100.01, vat: 24 } })
+  expect not book.can_add(Document { ..note, amounts: Amounts { net: 100, vat: 24.01 } })
+}

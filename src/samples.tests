@@ -1,0 +1,32 @@
+// Drafts for the tests of every module.
+import time
+import ./drafts { Prepared }
+
+pub fn date(text: Str) -> time.Date { time.Date.read(text) else panic("not a date") }
+
+pub fn invoice_line(
+  id: Str,
+  price: Str = "100",
+  office: Str = "TLN",
+  client: Str = "Mari",
+) -> Text {
+  `{"type":"invoice","service_date":"2026-12-30",`
+    + "\"office\":\"{office}\",\"id\":\"{id}\",\"client\":\"{client}\",{items(price)}}\n"
+}
+
+pub fn credit_line(id: Str, invoice_id: Str, price: Str, office: Str = "TLN") -> Text {
+  `{"type":"credit_note","reason":"Overcharged",`
+    + "\"office\":\"{office}\",\"id\":\"{id}\",\"invoice\":\"{invoice_id}\",{items(price)}}\n"
+}
+
+fn items(price: Str) -> Text { `"items":[{"description":"Deed","price":` + price + "}]" }
+
+pub fn invoice(id: Str, price: Str = "100") -> Prepared { prepared(invoice_line(id, price)) }
+
+pub fn credit(id: Str, invoice_id: Str, price: Str) -> Prepared {
+  prepared(credit_line(id, invoice_id, price))
+}
+
+pub fn prepared(line: Str) -> Prepared {
+  drafts.prepare(line) catch problem { panic("a bad sample: {problem.message()}") }
+}
