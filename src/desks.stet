@@ -1,0 +1,119 @@
+// Holds prepared drafts until their office can submit a batch, and numbers them only then. Offices
+// take turns, and each has at most one batch out.
+import time
+import ./book { Book, Document, Outcome }
+import ./drafts { Prepared }
+import ./notices { Notice }
+
+pub type BatchSize = Int where it >= 1
+
+// A prepared draft, and its line in the input.
+pub data Arrival { line: Int, prepared: Prepared }
+
+pub data Batch {
+  office: Text,
+  documents: List<Document>,
+  is_resumed: Bool = false,  // An earlier run numbered it, and may have submitted it.
+}
+
+type Desk {
+  book: Book = Book.new(),
+  ready: Deque<Arrival> = Deque(),
+  waiting: Map<Text, List<Arrival>> = Map(),  // credit notes, by their invoice's id
+  is_active: Bool = false,                    // It's in line for a turn, or has a batch out.
+}
+
+pub type Desks {
+  by_office: Map<Text, Desk> = Map(),
+  turns: Deque<Text> = Deque(),
+  notices: List<Notice> = [],
+}
+
+// Starts from the books of earlier runs. Their pending numbers go out first.
+pub fn Desks.new(take books: Map<Text, Book>) -> Desks {
+  var desks = Desks {}
+  for office, saved in take books {
+    is_active = not saved.pending().is_empty()
+    if is_active { desks.turns.push_back(office) }
+    desks.by_office[office] = Desk { book: saved, is_active }
+  }
+
+  desks
+}
+
+pub fn Desks.receive(edit self, take arrival: Arrival) {
+  office = arrival.prepared.draft.office()
+  edit desk = @by_office.get_or_insert_by(office, () => Desk {})
+  if not desk.is_active { @turns.push_back(office) }
+  desk.is_active = true
+  desk.ready.push_back(arrival)
+}
+
+// Numbers a batch for the next office that has one. Call it only when it can be submitted at once.
+pub fn Desks.next_batch(edit self, today: time.Date, size: BatchSize) -> Batch? {
+  while @turns.pop_front() is some(office) {
+    edit desk = @by_office[office]
+    is_resumed = not desk.book.pending().is_empty()
+    if not is_resumed { desk.number_drafts(today, size, edit @notices) }
+
+    documents = desk.book.pending().map(entry => entry.document)
+    if not documents.is_empty() { return Batch { office, documents, is_resumed } }
+    desk.is_active = false
+  }
+
+  none
+}
+
+fn Desk.number_drafts(edit self, today: time.Date, size: BatchSize, edit told: List<Notice>) {
+  while @book.pending().size < size and @ready.pop_front() is some(arrival) {
+    match @book.decide(arrival.prepared, today) {
+      :number(document) => @book.add(document)
+      :repeat(entry) => told.push(:repeated(arrival.line, entry))
+      :reject(rejection) => told.push(:rejected(arrival.line, rejection.message()))
+      :wait_for_invoice(id) => @waiting.get_or_insert(id, []).push(arrival)
+      :wait_for_batch => {
+        @ready.push_front(arrival)
+        return
+      }
+    }
+  }
+}
+
+// Ends the office's batch, with an outcome for each of its documents.
+pub fn Desks.settle(edit self, office: Str, outcomes: [Outcome]) {
+  edit desk = @by_office[office]
+  var woken = List<Arrival>()
+  for outcome in outcomes {
+    document = desk.book.pending()[0].document
+    desk.book.settle(outcome)
+    if desk.waiting.swap_remove(document.draft.id()) is some(notes) { woken.append(notes) }
+    @notices.push(match outcome {
+      :issued => :issued(document)
+      :cancelled(reason) => :cancelled(document, reason)
+    })
+  }
+
+  // These arrived before all that are ready, so they keep their place.
+  woken.sort_by_int(arrival => arrival.line)
+  while woken.pop() is some(arrival) { desk.ready.push_front(arrival) }
+  @turns.push_back(office)
+}
+
+// Rejects the credit notes that are still waiting, once no invoice can come.
+pub fn Desks.reject_waiting(edit self) {
+  var unmatched = List<(Int, Text)>()
+  for _, edit desk in @by_office {
+    for id, notes in desk.waiting {
+      for note in notes { unmatched.push((note.line, id)) }
+    }
+
+    desk.waiting.clear()
+  }
+
+  for (line, id) in unmatched.sorted() {
+    @notices.push(:rejected(line, "its office has no invoice with the id {id}"))
+  }
+}
+
+// Returns what has happened to drafts since the last call.
+pub fn Desks.take_notices(edit self) -> List<Notice> { replace(edit @notices, []) }

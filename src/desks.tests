@@ -1,0 +1,89 @@
+import ./samples { credit_line, invoice_line }
+
+fn desks_with(lines: [Text]) -> Desks {
+  var desks = Desks(Map())
+  for at, line in lines {
+    desks.receive(Arrival { line: at + 1, prepared: samples.prepared(line) })
+  }
+
+  desks
+}
+
+// Describes the next batch, of at most two documents.
+fn Desks.next(edit self) -> Text {
+  batch = @next_batch(samples.date("2027-01-08"), 2) else return "nothing"
+  batch.documents.map(document => "{document.full_number()} {document.draft.id()}").join(", ")
+}
+
+fn Desks.messages(edit self) -> List<Text> { @take_notices().map(notice => notice.message()) }
+
+test "offices take turns, and a draft has no number until its office's last batch has settled" {
+  var desks = desks_with([
+    invoice_line("a"),
+    invoice_line("b"),
+    invoice_line("c"),
+    invoice_line("a", office: "TRT"),
+  ])
+  expect desks.next() == "TLN-2027-00001 a, TLN-2027-00002 b"
+  expect desks.next() == "TRT-2027-00001 a"
+  expect desks.next() == "nothing"
+  expect desks.by_office["TLN"].book.find("c") is none
+
+  desks.settle("TLN", [:issued, :cancelled("refused")])
+  expect desks.next() == "TLN-2027-00003 c"
+  expect desks.messages() == [
+    "issued TLN-2027-00001, invoice a, 124.00 EUR",
+    "cancelled TLN-2027-00002, invoice b: refused",
+  ]
+}
+
+test "credit notes wait for their invoices without holding up others, and keep their order" {
+  var desks = desks_with([
+    credit_line("x", "b", "1"),
+    credit_line("y", "a", "1"),
+    invoice_line("a"),
+    invoice_line("b"),
+    invoice_line("c"),
+  ])
+  expect desks.next() == "TLN-2027-00001 a, TLN-2027-00002 b"
+  desks.settle("TLN", [:issued, :issued])
+  expect desks.next() == "TLN-2027-00003 x, TLN-2027-00004 y"
+}
+
+test "a credit note isn't rejected because of one that's then cancelled" {
+  var desks =
+    desks_with([invoice_line("a"), credit_line("x", "a", "60"), credit_line("y", "a", "60")])
+  expect desks.next() == "TLN-2027-00001 a"
+  desks.settle("TLN", [:issued])
+  expect desks.next() == "TLN-2027-00002 x"
+  desks.settle("TLN", [:cancelled("refused")])
+  expect desks.next() == "TLN-2027-00003 y"
+}
+
+test "a credit note whose invoice never comes, or is another office's, is rejected at the end" {
+  var desks = desks_with([
+    credit_line("x", "x", "1"),
+    credit_line("y", "a", "1", office: "TRT"),
+    invoice_line("a"),
+  ])
+  expect desks.next() == "TLN-2027-00001 a"
+  desks.settle("TLN", [:issued])
+  expect desks.next() == "nothing"
+  desks.reject_waiting()
+  expect desks.messages()[1..] == [
+    "rejected line 1: its office has no invoice with the id x",
+    "rejected line 2: its office has no invoice with the id a",
+  ]
+}
+
+test "an earlier run's pending numbers go out before anything new is numbered" {
+  var earlier = desks_with([invoice_line("a")])
+  _ = earlier.next()
+
+  var desks = Desks(Map.of_pairs([("TLN", earlier.by_office["TLN"].book)]))
+  desks.receive(Arrival { line: 1, prepared: samples.invoice("b") })
+  expect desks.next_batch(samples.date("2027-01-09"), 5) is some(batch)
+    and batch.is_resumed
+    and batch.documents.map(document => document.full_number()) == ["TLN-2027-00001"]
+  expect desks.next() == "nothing"
+}
