@@ -1,0 +1,27 @@
+// A register on a good day, for tests that add their own faults. It refuses the client Nobody.
+import ./register { Answer, Record, Register, Request }
+
+pub shared type FakeRegister { pub records: Map<Text, Record> = Map() }
+
+pub FakeRegister is Register {
+  fn call(edit self, request: Request) -> Register.call {
+    :answered(match request {
+      :submit(records) => records.map(record => accept(edit @records, record))
+      :look_up(numbers) => numbers.map(number => {
+        if @records.get(number) is some(held) { Answer.holds(held) } else { :holds_nothing }
+      })
+    })
+  }
+}
+
+fn accept(edit records: Map<Text, Record>, record: Record) -> Answer {
+  number = record.document.full_number()
+  if records.get(number) is some(held) {
+    expect held.document == record.document  // No number is ever offered for two documents.
+    return :holds(held)
+  }
+
+  if record.outcome is :issued and record.document.client == "Nobody" { return :refused("who?") }
+  records[number] = record
+  :holds(record)
+}

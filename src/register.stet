@@ -1,0 +1,133 @@
+// The outside register, and how a batch gets recorded there despite silences.
+import tasks
+import ./book { Document, Outcome }
+import ./desks { Batch }
+
+// What the register keeps under a number: the document, or its cancellation.
+pub data Record { document: Document, outcome: Outcome }
+
+pub type Request = submit(List<Record>) | look_up(numbers: List<Text>)
+
+pub type Answer = holds(Record) | holds_nothing | refused(reason: Text)
+
+// It gives one answer for each record or number, in order. The first record under a number stays
+// there, so a request that arrives twice, or after we've given up on it, can't change anything.
+pub port Register {
+  call(request: Request) within forever -> answered(List<Answer>) | broken(Text)
+}
+
+pub type Tries = Int where it >= 1
+
+// How long to wait for an answer, and how many calls in a row may get nowhere.
+pub data Patience { timeout: Duration, tries: Tries }
+
+// After any of these, the batch's numbers are still pending.
+pub type Failure = gave_up(number: Text) | conflict(number: Text) | broken(Text) | interrupted
+
+pub fn Failure.message(self) -> Text {
+  match self {
+    :gave_up(number) => "the register hasn't confirmed {number}; run again to settle it"
+    :conflict(number) =>
+      "the register has a different document under {number}; is the journal an old copy?"
+    :broken(why) => "the register has failed: {why}"
+    :interrupted => "a call to the register was interrupted"
+  }
+}
+
+// One number of a batch: what we want recorded under it, until we know what is.
+data Slot { record: Record, is_recorded: Bool = false }
+
+// Returns what the register has recorded for each of the batch's documents. A document that it
+// refuses has its number cancelled, since the numbers after it may be recorded already.
+pub fn settle(batch: Batch, patience: Patience) -> List<Outcome> {
+  // After silence, nothing is submitted until a question has been answered.
+  claim before exchange(request, _) {
+    request is :look_up(_)
+      or if exchange called { last exchange returned some(_) } else { not batch.is_resumed }
+  }
+
+  claim never uses Register except [exchange]
+  claim if succeeds { result.size == batch.documents.size }
+
+  var slots =
+    batch.documents.map(document => Slot { record: Record { document, outcome: :issued } })
+  var is_unsure = batch.is_resumed, setbacks = 0
+  while slots.find_where(slot => not slot.is_recorded) is some(first_open) {
+    number = slots[first_open].record.document.full_number()
+    if setbacks >= patience.tries { fail Failure.gave_up(number) }
+
+    open = slots.filter(slot => not slot.is_recorded).map(slot => slot.record)
+    request: Request = if is_unsure {
+      :look_up(open.map(record => record.document.full_number()))
+    } else {
+      :submit(open)
+    }
+
+    answers = exchange(request, patience.timeout) else {
+      Log.line("no answer from the register about {number}; asking what it recorded")
+      is_unsure = true
+      setbacks += 1
+      continue
+    }
+
+    // A question that finds nothing is no progress, or lost submissions would be retried forever.
+    if take_in(edit slots, answers) { setbacks = 0 } else if not is_unsure { setbacks += 1 }
+    is_unsure = false
+  }
+
+  slots.map(slot => slot.record.outcome)
+}
+
+fn Request.size(self) -> Size {
+  match self {
+    :submit(records) => records.size
+    :look_up(numbers) => numbers.size
+  }
+}
+
+// Returns none if there's no telling what the register did.
+fn exchange(request: Request, timeout: Duration) -> List<Answer>? {
+  match tasks.limit_waits(timeout, () => Register.call(request)) {
+    :answered(answers) if answers.size == request.size() => answers
+    :broken(why) => fail Failure.broken(why)
+    :answered(_) | :timed_out | :canceled | :malformed => {
+      if tasks.is_canceled() { fail Failure.interrupted }
+      none
+    }
+  }
+}
+
+// Gives each open slot its answer, and returns whether any of them got further.
+fn take_in(edit slots: [Slot], answers: [Answer]) -> Bool {
+  var answered = 0, has_progress = false
+  for edit slot in slots {
+    if slot.is_recorded { continue }
+    if slot.take_answer(answers[answered]) { has_progress = true }
+    answered += 1
+  }
+
+  has_progress
+}
+
+fn Slot.take_answer(edit self, answer: Answer) -> Bool {
+  claim @record.document == old @record.document
+
+  // A number is settled only as the register has it.
+  claim if @is_recorded and not old @is_recorded { answer == :holds(@record) }
+
+  match answer {
+    :holds(held) => {
+      if held.document != @record.document { fail Failure.conflict(@record.document.full_number()) }
+
+      // It may not be the outcome that we last sent, if an earlier request got there first.
+      @record.outcome = held.outcome
+      @is_recorded = true
+    }
+    :refused(reason) if @record.outcome is :issued => {
+      @record.outcome = :cancelled("the register refused it: {reason}")
+    }
+    :refused(_) | :holds_nothing => return false
+  }
+
+  true
+}
