@@ -1,0 +1,58 @@
+// Saves what happens to numbers, and rebuilds the offices' books from it.
+import bytes { Bytes }
+import server/wal
+import ./book { Book, Document, Outcome }
+
+const log_name = "journal"
+
+// A batch is saved as `numbered` before the register hears of it. So after a crash, the journal
+// knows every number that the register might hold.
+pub type Event = numbered(Document) | settled(office: Text, Outcome)
+
+// Events that are saved together, or not at all.
+data Page { events: List<Event> }
+
+Page is Bytes { is_saved = true }
+
+// The log is never checkpointed, since the history is the data.
+pub unique type Journal { log: wal.BlockingLog }
+
+// Creates the journal if there's none, and keeps other workers out of it until the program ends.
+pub fn open(folder: Path) -> (Journal, Map<Text, Book>) {
+  var books = Map<Text, Book>()
+  log = wal.open_blocking(folder, log_name, page => replay(edit books, page))
+  (Journal { log }, books)
+}
+
+// Reads the books as they stand, even while a worker is running.
+pub fn load(folder: Path) -> Map<Text, Book> {
+  var books = Map<Text, Book>()
+  wal.read(folder, log_name, page => replay(edit books, page))
+  books
+}
+
+// Returns once the events are on disk.
+pub fn Journal.save(edit self, take events: List<Event>) {
+  if not events.is_empty() { @log.append(bytes.encode(Page { events })) }
+}
+
+// Returns false if the page can't be read, or would break a book's rules.
+fn replay(edit books: Map<Text, Book>, saved: [u8]) -> Bool {
+  page = bytes.try_decode<Page>(saved) else return false
+  for event in page.events {
+    match event {
+      :numbered(document) => {
+        edit office_book = books.get_or_insert_by(document.draft.office(), () => Book.new())
+        if not office_book.can_add(document) { return false }
+        office_book.add(document)
+      }
+      :settled(office, outcome) => {
+        edit office_book = books.get(office) else return false
+        if office_book.pending().is_empty() { return false }
+        office_book.settle(outcome)
+      }
+    }
+  }
+
+  true
+}
