@@ -49,6 +49,9 @@ pub fn Desks.receive(edit self, take arrival: Arrival) {
   desk.ready.push_back(arrival)
 }
 
+// Notes a draft that failed its own checks, and so never reaches a desk.
+pub fn Desks.reject(edit self, line: Int, reason: Str) { @notices.push(:rejected(line, reason)) }
+
 // Numbers a batch for the next office that has one. Call it only when it can be submitted at once.
 pub fn Desks.next_batch(edit self, today: time.Date, size: BatchSize) -> Batch? {
   while @turns.pop_front() is some(office) {

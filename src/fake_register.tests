@@ -1,10 +1,16 @@
 // A register on a good day, for tests that add their own faults. It refuses the client Nobody.
+import sim
 import ./register { Answer, Record, Register, Request }
 
-pub shared type FakeRegister { pub records: Map<Text, Record> = Map() }
+pub shared type FakeRegister { pub records: Map<Text, Record> = Map(), pub slow_office: Text = "" }
 
 pub FakeRegister is Register {
   fn call(edit self, request: Request) -> Register.call {
+    if sim.should_fail("call") { return :broken("no room") }
+    if request is :submit([first, ..]) and first.document.draft.office() == @slow_office {
+      Sim.delay(3_600_000)
+    }
+
     :answered(match request {
       :submit(records) => records.map(record => accept(edit @records, record))
       :look_up(numbers) => numbers.map(number => {

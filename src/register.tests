@@ -70,9 +70,23 @@ test "a different document under one of our numbers stops the batch" {
   expect settle(batch_for(["Mari"]), patience) fails Failure.conflict("TLN-2027-00001")
 }
 
+// Starts again when the register reports a failure, as the next run would.
+fn settle_in_the_end(batch: Batch) -> List<Outcome> {
+  var is_resumed = false
+  loop {
+    return settle(
+      Batch { ..batch, is_resumed },
+      Patience { timeout: 1m, tries: 100 },
+    ) catch :broken(_) {
+      is_resumed = true
+      continue
+    }
+  }
+}
+
 test "whatever is lost or late, the outcomes are what the register ends up holding" {
   batch = batch_for(["Mari", "Nobody", "Jaan"])
-  outcomes = simulate(() => settle(batch, Patience { timeout: 1m, tries: 100 }))
+  outcomes = simulate(() => settle_in_the_end(batch))
   expect outcomes == [:issued, refusal, :issued]
   expect batch.documents.map(document => Register.records[document.full_number()].outcome)
     == outcomes

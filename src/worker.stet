@@ -1,0 +1,118 @@
+// Runs three things at once. One task reads and prepares drafts, several submit batches to the
+// register, and between them one coordinator owns the books and the journal.
+import io
+import queue { Queue }
+import tasks
+import time
+import zone
+import ./book { Outcome }
+import ./desks { Batch, BatchSize, Desks }
+import ./intake { Intake }
+import ./journal { Event, Journal }
+import ./notices { Notice }
+import ./register { Patience }
+
+const estonia = zone.parse_posix("EET-2EEST,M3.5.0/3,M10.5.0/4") else panic("that's a valid zone")
+
+// The reader waits while the coordinator has this much news to catch up on.
+const inbox_size = 64
+
+pub type Connections = Int where 1 <= it <= 1000
+
+pub data Settings {
+  batch_size: BatchSize,
+  connections: Connections,  // how many offices may have a batch out at once
+  patience: Patience,
+  today: time.Date? = none,  // in place of the clock's date
+}
+
+pub data Interrupted {}
+
+type News = arrived(List<Intake>) | input_ended | settled(office: Text, List<Outcome>)
+
+type Coordinator {
+  desks: Desks,
+  batches_out: Size = 0,
+  has_input_ended: Bool = false,
+  unsaved: List<Event> = [],
+}
+
+// Returns once every draft has been dealt with. After a failure or a crash, the journal may have
+// pending numbers, which the next run settles. `tell` hears only of what has been saved.
+pub fn run<E>(
+  take journal: Journal,
+  take desks: Desks,
+  drafts: Path?,
+  settings: Settings,
+  tell: fn([Notice]) fails E,
+) {
+  Queue<News>.new(inbox_size).with_handle(inbox => {
+    Queue<Batch>.new(settings.connections).with_handle(outbox => {
+      _ = tasks.all(
+        () => {
+          var coordinator = Coordinator { desks }
+          loop {
+            batches = coordinator.number_batches(settings)
+            journal.save(replace(edit coordinator.unsaved, []))
+            for batch in batches { send(outbox, batch) }
+            tell(coordinator.desks.take_notices())
+            if coordinator.is_finished() { return queue.close(outbox) }
+
+            :ok(all_news) = queue.pop_many(inbox, inbox_size) else fail Interrupted {}
+            for news in take all_news { coordinator.hear(news) }
+          }
+        },
+        () => {
+          intake.read_drafts(io.reader_or_stdin(drafts), group => send(inbox, :arrived(group)))
+          send(inbox, :input_ended)
+        },
+        () => tasks.each_index(settings.connections, _ => {
+          while queue.pop(outbox) is :ok(batch) {
+            send(inbox, :settled(batch.office, register.settle(batch, settings.patience)))
+          }
+        }),
+      )
+    })
+  })
+}
+
+fn send<T: Owned>(to: fn(take queue.Request<T>) -> queue.Response<T>, take item: T) {
+  if not queue.put(to, item) { fail Interrupted {} }
+}
+
+fn Coordinator.hear(edit self, take news: News) {
+  match take news {
+    :arrived(group) => for item in take group {
+      match take item {
+        :passed(arrival) => @desks.receive(arrival)
+        :failed(line, reason) => @desks.reject(line, reason)
+      }
+    }
+    :input_ended => @has_input_ended = true
+    :settled(office, outcomes) => {
+      @desks.settle(office, outcomes)
+      @unsaved.append(outcomes.map(outcome => Event.settled(office, outcome)))
+      @batches_out -= 1
+    }
+  }
+}
+
+// Numbers a batch for each connection that's free. They must be saved before they're sent.
+fn Coordinator.number_batches(edit self, settings: Settings) -> List<Batch> {
+  today = settings.today else estonia.to_local(Clock.now()).date
+  var batches = List<Batch>()
+  while @batches_out < settings.connections
+      and @desks.next_batch(today, settings.batch_size) is some(batch) {
+    if not batch.is_resumed {
+      @unsaved.append(batch.documents.map(document => Event.numbered(document)))
+    }
+
+    @batches_out += 1
+    batches.push(batch)
+  }
+
+  if @is_finished() { @desks.reject_waiting() }
+  batches
+}
+
+fn Coordinator.is_finished(self) -> Bool { @has_input_ended and @batches_out == 0 }
