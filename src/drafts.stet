@@ -66,6 +66,13 @@ pub fn Draft.id(self) -> Str {
   }
 }
 
+pub fn Draft.title(self) -> Text {
+  match self {
+    :invoice(invoice) => "invoice {invoice.id}"
+    :credit_note(note) => "credit note {note.id}"
+  }
+}
+
 pub fn Draft.items(self) -> [Item] {
   match self {
     :invoice(invoice) => invoice.items

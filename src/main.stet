@@ -1,4 +1,5 @@
 // docnum issue FOLDER [DRAFTS]
+// docnum journal FOLDER
 //
 // Connects the worker to its files, to the simulated register and to the user.
 import cli
@@ -8,6 +9,7 @@ import time
 import ./desks { BatchSize, Desks }
 import ./journal
 import ./register { Patience, Register, Tries }
+import ./report
 import ./simulated_register { Behavior, Chance, Clerk, Connection }
 import ./worker { Connections }
 
@@ -15,7 +17,8 @@ import ./worker { Connections }
 data Options { command: Command }
 
 type Command =
-  | issue(Issue)  // number drafts, and submit them to the simulated register
+  | issue(Issue)               // number drafts, and submit them to the simulated register
+  | journal(folder: cli.File)  // print every series, with its running totals
 
 type Timeout = Duration where it > 0s, "must be more than 0s"
 type Delay = Duration where it >= 0s, "must not be negative"
@@ -80,6 +83,11 @@ fn issue(options: Issue) -> Exit {
   exit
 }
 
+fn print_journal(folder: Path) -> Exit {
+  io.write_stdout(report.render(journal.load(folder)))
+  :done
+}
+
 fn stop(exit: Exit, message: Str) -> Exit {
   io.print_error("docnum: {message}")
   exit
@@ -89,6 +97,7 @@ fn main() -> u8 {
   options = cli.read<Options>("docnum") catch e { return cli.report(e) }
   exit = match options.command {
     :issue(issue_options) => issue(issue_options)
+    :journal(folder) => print_journal(folder.path())
   } catch failure {
     match failure {
       io.Error(e) => stop(:cannot_run, "{e}")

@@ -63,3 +63,19 @@ test "a bad option or a missing file exits with 2" with scenarios {
       == CommandResult { exit_code: 2, stderr: "docnum: \"missing\": no such file or folder\n" }
   })
 }
+
+test "the journal shows what was issued, and a folder without one is an error" with scenarios {
+  with_tool(() => {
+    expect run_command("journal books").exit_code == 2
+    expect run_command("issue books drafts --refuse Nobody --silence 50").exit_code == 1
+    expect run_command("journal books").stdout == """
+      Series TLN-2027, in euros
+      Number          Date        Document       Client     Net    VAT   Total  Running total  Note
+      TLN-2027-00001  2027-03-01  invoice a      Mari    100.00  24.00  124.00         124.00
+      TLN-2027-00002  2027-03-01  invoice b      Nobody                                124.00  CANCELLED: the register refused it: it doesn't know the client Nobody
+      TLN-2027-00003  2027-03-01  credit note x  Mari    -40.00  -9.60  -49.60          74.40  credits TLN-2027-00001: Overcharged
+      Total                                               60.00  14.40   74.40
+
+      """
+  })
+}

@@ -28,11 +28,4 @@ pub fn Notice.message(self) -> Text {
   }
 }
 
-fn describe(document: Document) -> Text {
-  kind = match document.draft {
-    :invoice(_) => "invoice"
-    :credit_note(_) => "credit note"
-  }
-
-  "{document.full_number()}, {kind} {document.draft.id()}"
-}
+fn describe(document: Document) -> Text { "{document.full_number()}, {document.draft.title()}" }

@@ -1,0 +1,42 @@
+import ./book { Outcome }
+import ./drafts { Prepared }
+import ./samples { credit, invoice }
+
+fn Book.record(edit self, prepared: Prepared, today: Str, outcome: Outcome?) {
+  :number(document) = @decide(prepared, samples.date(today)) else panic("it's a good draft")
+  @add(document)
+  if outcome is some(known) { @settle(known) }
+}
+
+test "each series has a row for every number, and totals only what was issued" {
+  var tallinn = Book.new()
+  tallinn.record(invoice("a", "1000"), "2026-12-31", :issued)
+  tallinn.record(credit("b", "a", "0.50"), "2027-01-02", :issued)
+  tallinn.record(invoice("c"), "2027-01-02", :cancelled("it was refused"))
+  tallinn.record(invoice("d"), "2027-01-03", :issued)
+  tallinn.record(invoice("e"), "2027-01-03", none)
+  expect render(Map.of_pairs([("TLN", tallinn)])) == """
+    Series TLN-2026, in euros
+    Number          Date        Document   Client      Net     VAT    Total  Running total  Note
+    TLN-2026-00001  2026-12-31  invoice a  Mari    1000.00  240.00  1240.00        1240.00
+    Total                                          1000.00  240.00  1240.00
+
+    Series TLN-2027, in euros
+    Number          Date        Document       Client     Net    VAT   Total  Running total  Note
+    TLN-2027-00001  2027-01-02  credit note b  Mari     -0.50  -0.12   -0.62          -0.62  credits TLN-2026-00001: Overcharged
+    TLN-2027-00002  2027-01-02  invoice c      Mari                                   -0.62  CANCELLED: it was refused
+    TLN-2027-00003  2027-01-03  invoice d      Mari    100.00  24.00  124.00         123.38
+    TLN-2027-00004  2027-01-03  invoice e      Mari                                  123.38  PENDING: the register hasn't confirmed it
+    Total                                               99.50  23.88  123.38
+
+    """
+}
+
+test "a total can be larger than 64 bits" {
+  var tallinn = Book.new()
+  for n in 0..100 {
+    tallinn.record(invoice("{n}", "1000000000000000"), "2027-01-08", :issued)
+  }
+
+  expect render(Map.of_pairs([("TLN", tallinn)])).ends_with(" 124000000000000000.00\n")
+}
