@@ -1,5 +1,8 @@
 // These tests run the real main on a simulated machine, whose date is 2027-03-01.
-import server/scenarios { CommandResult, becomes_true, run_command, start_command }
+import tasks
+import server/scenarios {
+  CommandResult, becomes_true, power_loss, remove_file, run_command, start_command,
+}
 import ./samples { credit_line, invoice_line }
 
 fn with_tool(scene: fn()) {
@@ -77,5 +80,69 @@ test "the journal shows what was issued, and a folder without one is an error" w
       Total                                               60.00  14.40   74.40
 
       """
+  })
+}
+
+// Returns each number in the printed journal, with its draft's id and whether it was cancelled.
+fn printed_numbers() -> List<Text> {
+  rows = run_command("journal books").stdout
+  expect not rows.contains("PENDING")
+  rows.lines().filter(row => row.starts_with("TLN-")).map(row => {
+    id = row.words().first_where(word => word.size == 1) else "?"
+    "{row.cut(' ').0} {id}{if row.contains("CANCELLED") { " cancelled" } else { "" }}"
+  })
+}
+
+const all_three: List<Text> = ["TLN-2027-00001 a", "TLN-2027-00002 b cancelled", "TLN-2027-00003 x"]
+
+test "after a kill, a power cut or a bad disk, running again completes the series" with scenarios {
+  set_time_limit(120s)
+  with_tool(() => {
+    command = "issue books drafts --refuse Nobody --silence 40"
+    first = simulate(() => run_command(command))
+    second = run_command(command)
+    expect second.exit_code == 1
+    power_loss()
+    expect printed_numbers() == all_three
+
+    // What the first run said was issued had been saved, so the second doesn't issue it again.
+    for line in first.stdout.lines() {
+      if line.starts_with("issued") { expect not second.stdout.contains(line) }
+    }
+  })
+}
+
+test "a second worker is kept out, but the journal can be read meanwhile" with scenarios {
+  with_tool(() => {
+    first = start_command("issue books")
+    first.type_text(invoice_line("a"))
+    expect becomes_true(5s, () => first.stdout().contains("issued"))
+    second = run_command("issue books", input: invoice_line("b"))
+    expect second.exit_code == 2 and second.stdout == ""
+    expect printed_numbers() == ["TLN-2027-00001 a"]
+
+    first.close_input()
+    expect first.wait_for_exit(5s) == 0
+  })
+}
+
+test "workers that start together never share a number" with scenarios {
+  set_time_limit(120s)
+  with_tool(() => {
+    command = "issue books drafts --refuse Nobody"
+    runs = simulate(only: [], () => tasks.map_index(3, _ => run_command(command)))
+    expect runs.sum(run => run.stdout.count("issued")) == 2
+    expect printed_numbers() == all_three
+  })
+}
+
+test "a journal that's older than the register stops the worker" with scenarios {
+  with_tool(() => {
+    expect run_command("issue books", input: invoice_line("a")).exit_code == 0
+    for ending in ["0", "1", "end"] { remove_file("books/journal.{ending}") }
+
+    stale = run_command("issue books", input: invoice_line("b") + invoice_line("a"))
+    expect stale.exit_code == 3 and stale.stdout == ""
+    expect stale.stderr.contains("the register has a different document under TLN-2027-00001")
   })
 }
