@@ -128,9 +128,8 @@ spec fn credited_vat(entries: [Entry], id: Str) -> Int {
 
 pub type Decision =
   | number(Document)
-  | repeat(Entry)  // The same draft has a number already.
-  | wait_for_invoice(id: Text)
-  | wait_for_batch  // It would fit if a pending credit note were cancelled.
+  | repeat(Entry)           // The same draft has a number already.
+  | wait(invoice_id: Text)  // for that invoice, or for a pending credit note on it
   | reject(Rejection)
 
 pub type Rejection =
@@ -215,18 +214,19 @@ fn Book.decide_invoice(self, invoice: Invoice, net: Amount, today: time.Date) ->
 }
 
 fn Book.decide_credit_note(self, note: CreditNote, net: Amount, today: time.Date) -> Decision {
-  entry = @find(note.invoice) else return :wait_for_invoice(note.invoice)
+  entry = @find(note.invoice) else return :wait(note.invoice)
   invoice = entry.document
   if invoice.draft is not :invoice(_) { return :reject(:not_an_invoice(invoice.full_number())) }
   match entry.outcome {
-    none => return :wait_for_invoice(note.invoice)
+    none => return :wait(note.invoice)
     some(:cancelled(_)) => return :reject(:invoice_cancelled(invoice.full_number()))
     some(:issued) => {}
   }
 
   left = @uncredited[note.invoice]
   if net > left.net {
-    if @has_pending_credit(note.invoice) { return :wait_for_batch }
+    // It might fit after all, if a pending credit note is cancelled.
+    if @has_pending_credit(note.invoice) { return :wait(note.invoice) }
     return :reject(:more_than_invoice(left.net))
   }
 

@@ -8,8 +8,7 @@ fn Book.offer(edit self, prepared: Prepared, today: Str = "2027-01-08") -> Text 
       "{document.full_number()} {document.date} {document.amounts.total()}"
     }
     :repeat(entry) => "repeats {entry.document.full_number()}"
-    :wait_for_invoice(id) => "waits for {id}"
-    :wait_for_batch => "waits for the batch"
+    :wait(id) => "waits for {id}"
     :reject(rejection) => rejection.message()
   }
 }
@@ -73,7 +72,7 @@ test "only an issued invoice can be credited" {
 test "credits stop at the invoice's amount, and a cancelled one doesn't count" {
   var book = book_with_invoice()
   _ = book.offer(credit("b", "a", "60"))
-  expect book.offer(credit("c", "a", "70")) == "waits for the batch"
+  expect book.offer(credit("c", "a", "70")) == "waits for a"
   book.settle(:cancelled("refused"))
   expect book.offer(credit("c", "a", "70")) == "TLN-2027-00003 2027-01-08 86.80"
   book.settle(:issued)

@@ -69,15 +69,17 @@ pub fn Desks.next_batch(edit self, today: time.Date, size: BatchSize) -> Batch? 
 
 fn Desk.number_drafts(edit self, today: time.Date, size: BatchSize, edit told: List<Notice>) {
   while @book.pending().size < size and @ready.pop_front() is some(arrival) {
+    // An invoice's credit notes keep their order, so timing can't decide which of them fit.
+    if arrival.prepared.draft is :credit_note(note) and @waiting.has(note.invoice) {
+      @waiting[note.invoice].push(arrival)
+      continue
+    }
+
     match @book.decide(arrival.prepared, today) {
       :number(document) => @book.add(document)
       :repeat(entry) => told.push(:repeated(arrival.line, entry))
       :reject(rejection) => told.push(:rejected(arrival.line, rejection.message()))
-      :wait_for_invoice(id) => @waiting.get_or_insert(id, []).push(arrival)
-      :wait_for_batch => {
-        @ready.push_front(arrival)
-        return
-      }
+      :wait(invoice_id) => @waiting.get_or_insert(invoice_id, []).push(arrival)
     }
   }
 }
@@ -89,7 +91,8 @@ pub fn Desks.settle(edit self, office: Str, outcomes: [Outcome]) {
   for outcome in outcomes {
     document = desk.book.pending()[0].document
     desk.book.settle(outcome)
-    if desk.waiting.swap_remove(document.draft.id()) is some(notes) { woken.append(notes) }
+    woken.append(desk.stop_waiting(document.draft.id()))
+    if document.draft is :credit_note(note) { woken.append(desk.stop_waiting(note.invoice)) }
     @notices.push(match outcome {
       :issued => :issued(document)
       :cancelled(reason) => :cancelled(document, reason)
@@ -101,6 +104,8 @@ pub fn Desks.settle(edit self, office: Str, outcomes: [Outcome]) {
   while woken.pop() is some(arrival) { desk.ready.push_front(arrival) }
   @turns.push_back(office)
 }
+
+fn Desk.stop_waiting(edit self, id: Str) -> List<Arrival> { @waiting.swap_remove(id) else [] }
 
 // Rejects the credit notes that are still waiting, once no invoice can come.
 pub fn Desks.reject_waiting(edit self) {

@@ -60,6 +60,27 @@ test "a credit note isn't rejected because of one that's then cancelled" {
   expect desks.next() == "TLN-2027-00003 y"
 }
 
+test "a credit note that may not fit holds up its invoice's later ones, and nothing else" {
+  var desks = desks_with([invoice_line("a")])
+  _ = desks.next()
+  desks.settle("TLN", [:issued])
+  later = [
+    credit_line("x", "a", "60"),
+    credit_line("y", "a", "60"),
+    credit_line("z", "a", "40"),
+    invoice_line("b"),
+  ]
+  for at, line in later {
+    desks.receive(Arrival { line: at + 2, prepared: samples.prepared(line) })
+  }
+
+  expect desks.next() == "TLN-2027-00002 x, TLN-2027-00003 b"
+  desks.settle("TLN", [:issued, :issued])
+  expect desks.next() == "TLN-2027-00004 z"
+  expect desks.messages().last()
+    == "rejected line 3: its invoice has only 40.00 left to credit, before VAT"
+}
+
 test "a credit note whose invoice never comes, or is another office's, is rejected at the end" {
   var desks = desks_with([
     credit_line("x", "x", "1"),
