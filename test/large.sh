@@ -1,0 +1,53 @@
+#!/bin/sh
+# Kills the built program, $PROGRAM, partway through 100,000 drafts for 90 offices, runs it again,
+# and audits the printed journal. It runs in an empty folder.
+set -eu
+
+# Each invoice is for 100.00, and comes between two credit notes for 60.00. One of those fits.
+awk 'BEGIN {
+  for (n = 0; n < 33334; n++) {
+    office = "\"office\":\"N" n % 90 "\","
+    client = n % 100 ? "Mari" : "Nobody"
+    credit = "{\"type\":\"credit_note\"," office "\"invoice\":\"i" n "\",\"reason\":\"Mistake\","
+    credit = credit "\"items\":[{\"description\":\"Deed\",\"price\":60}],\"id\":"
+    print credit "\"early" n "\"}"
+    printf "{\"type\":\"invoice\",%s\"id\":\"i%d\",\"client\":\"%s\",", office, n, client
+    print "\"service_date\":\"2027-01-05\",\"items\":[{\"description\":\"Deed\",\"price\":100}]}"
+    print credit "\"late" n "\"}"
+  }
+}' > drafts
+
+set -- issue books drafts --today 2027-01-08 --refuse Nobody --silence 20 --timeout 100ms --tries 100
+
+"$PROGRAM" "$@" > first 2> log &
+worker=$!
+trap 'kill -9 $worker 2> /dev/null || true' EXIT
+for _ in $(seq 600); do
+  if grep -q '^issued' first; then break; fi
+  sleep 0.05
+done
+kill -9 $worker
+wait $worker || true
+trap - EXIT
+
+code=0
+"$PROGRAM" "$@" > second 2> log || code=$?
+[ $code = 1 ] || { echo "expected exit code 1, but got $code: $(tail -1 log)"; exit 1; }
+
+"$PROGRAM" journal books > journal
+awk '
+  /^Series/ { count = 0 }
+  /^N[0-9]/ {
+    split($1, number, "-")
+    if (number[3] + 0 != ++count) { print "out of sequence: " $0; exit }
+    if (seen[$3 == "invoice" ? $4 : $5]++) { print "numbered twice: " $0; exit }
+    kinds[/PENDING/ ? "pending" : /CANCELLED/ ? "cancelled" : $3]++
+  }
+  /^Total/ { total += $4 }
+  END {
+    printf "%d invoices, %d credit notes, ", kinds["invoice"], kinds["credit"]
+    printf "%d cancelled, %d pending, %.2f\n", kinds["cancelled"], kinds["pending"], total
+  }
+' journal > audit
+
+echo '33000 invoices, 33000 credit notes, 334 cancelled, 0 pending, 1636800.00' | diff - audit
