@@ -84,7 +84,11 @@ fn issue(options: Issue) -> Exit {
 }
 
 fn print_journal(folder: Path) -> Exit {
-  io.write_stdout(report.render(journal.load(folder)))
+  books = journal.load(folder) catch error.Error { cause: :missing, .. } {
+    return stop(:cannot_run, "there's no journal in that folder")
+  }
+
+  io.write_stdout(report.render(books))
   :done
 }
 

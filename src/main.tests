@@ -50,7 +50,7 @@ test "a register that stays silent exits with 3, and the next run settles its nu
     silent = run_command("issue books --silence 100 --tries 2", input: invoice_line("a"))
     expect silent.exit_code == 3 and silent.stdout == ""
     expect silent.stderr.ends_with(
-      "docnum: the register hasn't confirmed TLN-2027-00001; run again to settle it\n"
+      "docnum: the register hasn't confirmed TLN-2027-00001; run again with the same drafts\n"
     )
     expect run_command("issue books")
       == CommandResult { stdout: "issued TLN-2027-00001, invoice a, 124.00 EUR\n" }
@@ -69,7 +69,8 @@ test "a bad option or a missing file exits with 2" with scenarios {
 
 test "the journal shows what was issued, and a folder without one is an error" with scenarios {
   with_tool(() => {
-    expect run_command("journal books").exit_code == 2
+    expect run_command("journal books")
+      == CommandResult { exit_code: 2, stderr: "docnum: there's no journal in that folder\n" }
     expect run_command("issue books drafts --refuse Nobody --silence 50").exit_code == 1
     expect run_command("journal books").stdout == """
       Series TLN-2027, in euros

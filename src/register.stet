@@ -26,7 +26,7 @@ pub type Failure = gave_up(number: Text) | conflict(number: Text) | broken(Text)
 
 pub fn Failure.message(self) -> Text {
   match self {
-    :gave_up(number) => "the register hasn't confirmed {number}; run again to settle it"
+    :gave_up(number) => "the register hasn't confirmed {number}; run again with the same drafts"
     :conflict(number) =>
       "the register has a different document under {number}; is the journal an old copy?"
     :broken(why) => "the register has failed: {why}"
