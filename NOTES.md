@@ -14,3 +14,14 @@
 4. Credit notes never total more than their invoice, and none is numbered until the register has recorded that invoice.
 5. Nobody is billed twice: a draft gets at most one number, however often it's sent.
 6. After silence, the worker asks the register what it recorded before it submits anything more for that office. The journal calls a number issued or cancelled only if the register does.
+
+## Other rules
+- If the clock goes back, a series keeps its last date until the clock catches up. A clock or a `--today` that's too far ahead therefore dates the rest of that year's series, but no other year's.
+- A credit note goes in the series of the year in which it's issued, at its invoice's rate of VAT. Its VAT is whatever leaves the right VAT on the rest of the invoice, so crediting all of it gives back exactly what was charged.
+- VAT is Estonia's standard rate on the service date: 18%, 20% from July 2009, 22% from 2024, and 24% from July 2025. It's worked out on the invoice's sum, and half a cent rounds up.
+- A draft is rejected if it has an unknown or missing field, blank text, control characters, a negative price, a fraction of a cent, a sum of zero or of more than 10^15 euros, or a service date after the document's date. Blank lines are skipped.
+- A rejected draft can be corrected and sent again with the same id. A cancelled one needs a new id. A different draft with an id that has a number is rejected.
+- An office's drafts are numbered in the order they arrive, except for credit notes that have to wait. Those on one invoice keep their order, so the earlier ones are the ones that fit.
+- A credit note is rejected if its invoice was cancelled, or if the input ends and its office has no such invoice. Until the input ends, it waits.
+- If one office's batch can't be settled, the whole run stops, since all offices share the register.
+- A journal that's older than the register is noticed only when it submits a different document under a number that the register has. The worker then stops, until the current journal is put back. A register that has lost records isn't noticed.
