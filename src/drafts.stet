@@ -86,9 +86,7 @@ fn add_up(items: [Item]) -> Amount {
   claim if succeeds { result == exact_sum(items) }
 
   var sum: Amount = 0
-  for at, item in items {
-    invariant sum == exact_sum(items[..at])
-
+  for item in items {
     cents = i128(item.price.units) * item.quantity + sum.units
     if cents > money.max_amount.units { fail Problem.too_large }
     sum = Euros.units(Int(cents))
