@@ -2,7 +2,7 @@
 // take turns, and each has at most one batch out.
 import time
 import ./book { Book, Document, Outcome }
-import ./drafts { Prepared }
+import ./drafts { Draft, Prepared }
 import ./notices { Notice }
 
 pub type BatchSize = Int where it >= 1
@@ -67,21 +67,57 @@ pub fn Desks.next_batch(edit self, today: time.Date, size: BatchSize) -> Batch? 
   none
 }
 
+// The credit notes that wait only for the batch that's being filled. One draft at a time, they'd
+// have had their turn already, so no later draft may take their ids.
+type Reservations { invoice_by_id: Map<Text, Text> = Map() }
+
+// A credit note on the same invoice is no threat, since it waits behind the one that has the id.
+fn Reservations.are_threatened_by(self, draft: Draft) -> Bool {
+  invoice_id = @invoice_by_id.get(draft.id()) else return false
+  not (draft is :credit_note(note) and note.invoice == invoice_id)
+}
+
 fn Desk.number_drafts(edit self, today: time.Date, size: BatchSize, edit told: List<Notice>) {
+  var reservations = Reservations {}
   while @book.pending().size < size and @ready.pop_front() is some(arrival) {
+    // Whether the id is free won't be known until this batch has settled, so the batch ends here.
+    if @threatens(reservations, arrival.prepared.draft) { return @ready.push_front(arrival) }
+
     // An invoice's credit notes keep their order, so timing can't decide which of them fit.
     if arrival.prepared.draft is :credit_note(note) and @waiting.has(note.invoice) {
-      @waiting[note.invoice].push(arrival)
+      @hold(copy note.invoice, arrival, edit reservations)
       continue
     }
 
     match @book.decide(arrival.prepared, today) {
-      :number(document) => @book.add(document)
+      :number(document) => {
+        @book.add(document)
+        for note in @waiting_for(document.draft.id()) {
+          reservations.invoice_by_id[note.prepared.draft.id()] = document.draft.id()
+        }
+      }
       :repeat(entry) => told.push(:repeated(arrival.line, entry))
       :reject(rejection) => told.push(:rejected(arrival.line, rejection.message()))
-      :wait(invoice_id) => @waiting.get_or_insert(invoice_id, []).push(arrival)
+      :wait(invoice_id) => @hold(invoice_id, arrival, edit reservations)
     }
   }
+}
+
+// Returns whether the draft, or a credit note that it would wake, wants an id that's reserved.
+fn Desk.threatens(self, reservations: Reservations, draft: Draft) -> Bool {
+  reservations.are_threatened_by(draft)
+    or @waiting_for(draft.id()).any(note => reservations.are_threatened_by(note.prepared.draft))
+}
+
+fn Desk.waiting_for(self, id: Str) -> [Arrival] { @waiting.get(id) else [] }
+
+// A credit note whose invoice hasn't come reserves nothing, since it may wait for ever.
+fn Desk.hold(edit self, invoice_id: Str, take note: Arrival, edit reservations: Reservations) {
+  if @book.find(invoice_id) is not none {
+    reservations.invoice_by_id[note.prepared.draft.id()] = invoice_id
+  }
+
+  @waiting.get_or_insert(invoice_id, []).push(note)
 }
 
 // Ends the office's batch, with an outcome for each of its documents.

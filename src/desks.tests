@@ -81,6 +81,44 @@ test "a credit note that may not fit holds up its invoice's later ones, and noth
     == "rejected line 3: its invoice has only 40.00 left to credit, before VAT"
 }
 
+// Issues all that can be issued, and returns those drafts' titles and fees.
+fn issued_from(lines: [Text], size: BatchSize) -> List<Text> {
+  var desks = desks_with(lines), issued = List<Text>()
+  while desks.next_batch(samples.date("2027-01-08"), size) is some(batch) {
+    desks.settle(batch.office, batch.documents.map(_ => Outcome.issued))
+    issued.append(batch.documents.map(one => "{one.draft.title()} {one.amounts.net}"))
+  }
+
+  issued.sorted()
+}
+
+test "once its invoice has come, a credit note keeps its id from later drafts at any batch size" {
+  (invoice, note) = (invoice_line("a"), credit_line("c", "a", "10"))
+  first_two: List<Text> = each([invoice, note], [note, invoice])
+  expect issued_from(first_two + [invoice_line("c", "20")], each(1, 2, 100))
+    == ["credit note c 10.00", "invoice a 100.00"]
+}
+
+test "a credit note that's rejected, or has no invoice yet, leaves its id to a later draft" {
+  lines: List<Text> = each(
+    [invoice_line("a"), credit_line("c", "a", "101"), invoice_line("c", "20")],
+    [credit_line("c", "a", "10"), invoice_line("c", "20"), invoice_line("a")],
+  )
+  expect issued_from(lines, each(1, 2, 100)) == ["invoice a 100.00", "invoice c 20.00"]
+}
+
+test "of two early credit notes with one id, the one whose invoice comes first gets it" {
+  notes: List<Text> = [credit_line("c", "a", "1"), credit_line("c", "b", "2")]
+  expect issued_from(notes + [invoice_line("b"), invoice_line("a")], each(1, 2, 100))
+    == ["credit note c 2.00", "invoice a 100.00", "invoice b 100.00"]
+}
+
+test "a waiting credit note that's sent twice doesn't cut the batch short" {
+  note = credit_line("c", "a", "10")
+  var desks = desks_with([invoice_line("a"), note, note, invoice_line("a"), invoice_line("b")])
+  expect desks.next() == "TLN-2027-00001 a, TLN-2027-00002 b"
+}
+
 test "a credit note whose invoice never comes, or is another office's, is rejected at the end" {
   var desks = desks_with([
     credit_line("x", "x", "1"),
