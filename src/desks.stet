@@ -3,6 +3,7 @@
 import time
 import ./book { Book, Document, Outcome }
 import ./drafts { Draft, Prepared }
+import ./money
 import ./notices { Notice }
 
 pub type BatchSize = Int where it >= 1
@@ -78,7 +79,7 @@ fn Reservations.are_threatened_by(self, draft: Draft) -> Bool {
 }
 
 fn Desk.number_drafts(edit self, today: time.Date, size: BatchSize, edit told: List<Notice>) {
-  var reservations = Reservations {}
+  var reservations = Reservations {}, rounded_invoices = Set<Text>()
   while @book.pending().size < size and @ready.pop_front() is some(arrival) {
     // Whether the id is free won't be known until this batch has settled, so the batch ends here.
     if @threatens(reservations, arrival.prepared.draft) { return @ready.push_front(arrival) }
@@ -91,6 +92,18 @@ fn Desk.number_drafts(edit self, today: time.Date, size: BatchSize, edit told: L
 
     match @book.decide(arrival.prepared, today) {
       :number(document) => {
+        // Which way a credit note's VAT rounds depends on the invoice's other rounded ones, and
+        // one in this batch may yet be cancelled.
+        if document.draft is :credit_note(note)
+            and money.needs_rounding(document.amounts.net, document.vat_percent) {
+          if rounded_invoices.has(note.invoice) {
+            @hold(note.invoice, arrival, edit reservations)
+            continue
+          }
+
+          rounded_invoices.add(note.invoice)
+        }
+
         @book.add(document)
         for note in @waiting_for(document.draft.id()) {
           reservations.invoice_by_id[note.prepared.draft.id()] = document.draft.id()

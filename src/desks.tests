@@ -119,6 +119,34 @@ test "a waiting credit note that's sent twice doesn't cut the batch short" {
   expect desks.next() == "TLN-2027-00001 a, TLN-2027-00002 b"
 }
 
+test "a cancelled credit note doesn't leave the next one with the wrong VAT" {
+  var desks = desks_with([
+    invoice_line("a", "0.04"),
+    credit_line("x", "a", "0.02"),
+    credit_line("y", "a", "0.02"),
+  ])
+  while desks.next_batch(samples.date("2027-01-08"), each(1, 100)) is some(batch) {
+    desks.settle("TLN", batch.documents.map(document => {
+      if document.draft.id() == "x" { Outcome.cancelled("refused") } else { :issued }
+    }))
+  }
+
+  // The invoice charged a cent of VAT, and there's none on the 0.02 that's left.
+  expect desks.messages().last() == "issued TLN-2027-00003, credit note y, 0.03 EUR"
+}
+
+test "credit notes on one invoice share a batch if at most one has VAT that's rounded" {
+  prices: (Str, Str) = each(("10", "20"), ("10", "0.01"), ("0.01", "0.25"))
+  var desks = desks_with([
+    invoice_line("a"),
+    credit_line("x", "a", prices.0),
+    credit_line("y", "a", prices.1),
+  ])
+  _ = desks.next()
+  desks.settle("TLN", [:issued])
+  expect desks.next() == "TLN-2027-00002 x, TLN-2027-00003 y"
+}
+
 test "a credit note whose invoice never comes, or is another office's, is rejected at the end" {
   var desks = desks_with([
     credit_line("x", "x", "1"),

@@ -47,3 +47,10 @@ pub fn credit_from(left: Amounts, net: Amount, percent: Percent) -> Amounts {
 
   Amounts { net, vat: left.vat - min(left.vat, vat_on(left.net - net, percent)) }
 }
+
+// Returns whether the VAT on `net` has a fraction of a cent.
+pub fn needs_rounding(net: Amount, percent: Percent) -> Bool {
+  claim result == (net.units * percent % 100 != 0)
+
+  i128(net.units) * percent % 100 != 0
+}
