@@ -31,6 +31,9 @@ pub type Book {
   series_ends: Map<Int, SeriesEnd> = Map(),  // by year
   uncredited: Map<Text, Amounts> = Map(),    // by the invoice's id
 }
+  // Only a draft that passes its checks has a number.
+  claim every entry in @entries { passes_checks(entry.document) }
+
   // Each year's numbers are 1, 2, 3 and so on.
   claim every at, entry in @entries {
     entry.document.number == count_in_year(@entries[..at], entry.document.date.year) + 1
@@ -88,6 +91,9 @@ pub type Book {
       == if @series_ends.get(year) is some(end) { end.number } else { 0 }
   }
   claim every year, end in @series_ends { end.date.year == year }
+  claim every _, end in @series_ends {
+    any entry in @entries { entry.document.date == end.date }
+  }
   claim every entry in @entries {
     @series_ends.get(entry.document.date.year) is some(end) and entry.document.date <= end.date
   }
@@ -98,6 +104,12 @@ pub type Book {
         and left.vat.units + credited_vat(@entries, invoice.id) == entry.document.amounts.vat.units
     }
   }
+
+// The types of a draft's fields hold the checks on each field by itself.
+spec fn passes_checks(document: Document) -> Bool {
+  drafts.is_fee_for(document.draft, document.amounts.net)
+    and if document.draft is :invoice(invoice) { invoice.service_date <= document.date }
+}
 
 spec fn count_in_year(entries: [Entry], year: Int) -> Int {
   entries.count(entry => entry.document.date.year == year)
@@ -171,6 +183,13 @@ fn Book.next_in_series(self, date: time.Date) -> SeriesEnd {
 pub fn Book.decide(self, prepared: Prepared, today: time.Date) -> Decision {
   claim if result is :number(document) {
     @can_add(document) and document.draft == prepared.draft and document.amounts.net == prepared.net
+  }
+
+  // It's dated today, unless its series or its invoice has a later date already. So a service date
+  // in the future can't pass by moving the document's date.
+  claim if result is :number(document) {
+    document.date == today
+      or (document.date > today and any entry in @entries { entry.document.date == document.date })
   }
 
   // A good draft isn't turned away.
@@ -251,8 +270,15 @@ pub fn Book.can_add(self, document: Document) -> Bool {
   next = @next_in_series(document.date)
   if document.number != next.number or document.date != next.date { return false }
   if @positions.has(document.draft.id()) { return false }
+  if not document.draft.adds_up_to(document.amounts.net) { return false }
 
-  :credit_note(note) = document.draft else return true
+  match document.draft {
+    :invoice(invoice) => invoice.service_date <= document.date
+    :credit_note(note) => @can_credit(note, document)
+  }
+}
+
+fn Book.can_credit(self, note: CreditNote, document: Document) -> Bool {
   entry = @find(note.invoice) else return false
   left = @uncredited.get(note.invoice) else return false
   entry.document.draft is :invoice(_)

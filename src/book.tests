@@ -81,6 +81,18 @@ test "credits stop at the invoice's amount, and a cancelled one doesn't count" {
   expect book.offer(credit("d", "a", "30")) == "TLN-2027-00004 2027-01-08 37.20"
 }
 
+test "an invoice that fails its checks can't be added" {
+  book = Book.new()
+  :number(good) = book.decide(invoice("a"), date("2026-12-30")) else panic("its service is done")
+  expect book.can_add(good)
+  expect not book.can_add(Document { ..good, date: date("2026-12-29") })
+  expect not book.can_add(Document { ..good, draft: invoice("a", "99").draft })
+
+  :invoice(draft) = good.draft else panic("it's an invoice")
+  free: Draft = :invoice(Invoice { ..draft, items: [] })
+  expect not book.can_add(Document { ..good, draft: free, amounts: Amounts { net: 0, vat: 0 } })
+}
+
 test "a document that would break a rule can't be added" {
   book = book_with_invoice()
   :number(note) = book.decide(credit("b", "a", "100"), date("2027-01-08")) else panic("it fits")
@@ -88,6 +100,11 @@ test "a document that would break a rule can't be added" {
   expect not book.can_add(Document { ..note, number: each(1, 3) })
   expect not book.can_add(Document { ..note, date: date("2027-01-07") })
   expect not book.can_add(Document { ..note, draft: invoice("a").draft })
-  expect not book.can_add(Document { ..note, amounts: Amounts { net: 100.01, vat: 24 } })
+  expect not book.can_add(Document {
+    ..note,
+    draft: credit("b", "a", "100.01").draft,
+    amounts: Amounts { net: 100.01, vat: 24 },
+  })
+
   expect not book.can_add(Document { ..note, amounts: Amounts { net: 100, vat: 24.01 } })
 }

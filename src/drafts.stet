@@ -32,7 +32,7 @@ pub Draft is Json { tag = :member("type") }
 
 // A draft that has passed these checks, and the sum of its items.
 pub type Prepared { pub readonly draft: Draft, pub readonly net: Amount }
-  claim @net > 0 and @net == exact_sum(@draft.items())
+  claim is_fee_for(@draft, @net)
 
 pub type Problem = unreadable(Text) | no_amount | too_large
 
@@ -82,8 +82,21 @@ pub fn Draft.items(self) -> [Item] {
 
 spec fn exact_sum(items: [Item]) -> Euros { items.sum(item => item.price * item.quantity) }
 
+// A draft's fee is the sum of its items, which has to be more than nothing.
+pub spec fn is_fee_for(draft: Draft, net: Amount) -> Bool {
+  net > 0 and net == exact_sum(draft.items())
+}
+
+// Checks a fee that was saved with its draft.
+pub fn Draft.adds_up_to(self, net: Amount) -> Bool {
+  claim result == is_fee_for(self, net)
+
+  net > 0 and (add_up(@items()) catch _ { return false }) == net
+}
+
 fn add_up(items: [Item]) -> Amount {
   claim if succeeds { result == exact_sum(items) }
+  claim fails == (exact_sum(items) > money.max_amount)
 
   var sum: Amount = 0
   for item in items {
@@ -95,7 +108,10 @@ fn add_up(items: [Item]) -> Amount {
   sum
 }
 
-pub fn calculate(take draft: Draft) -> Prepared {
+fn calculate(take draft: Draft) -> Prepared {
+  claim if succeeds { result.draft == old draft }
+  claim succeeds == (0 < exact_sum((old draft).items()) <= money.max_amount)
+
   net = add_up(draft.items())
   if net == 0 { fail Problem.no_amount }
   Prepared { draft, net }
@@ -103,6 +119,10 @@ pub fn calculate(take draft: Draft) -> Prepared {
 
 // Unknown fields are refused, since a misspelled "quantity" would otherwise bill for just one.
 pub fn prepare(line: [u8]) -> Prepared {
+  claim if succeeds {
+    any json.decode_strict<Draft>(text) returned draft { text == line and draft == result.draft }
+  }
+
   draft = json.decode_strict<Draft>(line) catch e {
     // The decoder sees one line at a time, so its own line number would mislead.
     fail Problem.unreadable("{e}".replace("line 1: ", ""))
