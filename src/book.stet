@@ -34,6 +34,14 @@ pub type Book {
   // Only a draft that passes its checks has a number.
   claim every entry in @entries { passes_checks(entry.document) }
 
+  // An invoice bills its draft's client, with the right VAT for its rate.
+  claim every entry in @entries {
+    if entry.document is Document { draft: :invoice(invoice), client, vat_percent, amounts, .. } {
+      client == invoice.client
+        and money.is_right_vat(amounts.net.units, amounts.vat.units, vat_percent)
+    }
+  }
+
   // Each year's numbers are 1, 2, 3 and so on.
   claim every at, entry in @entries {
     entry.document.number == count_in_year(@entries[..at], entry.document.date.year) + 1
@@ -61,13 +69,16 @@ pub type Book {
     }
   }
 
-  // A credit note comes after its invoice, which the register has recorded.
+  // A credit note comes after its invoice, which the register has recorded, and has the same client
+  // and rate.
   claim every at, entry in @entries {
     if entry.document.draft is :credit_note(note) {
       @positions.get(note.invoice) is some(position)
         and position < at
         and is_issued_invoice(@entries[position], note.invoice)
         and @entries[position].document.date <= entry.document.date
+        and @entries[position].document.client == entry.document.client
+        and @entries[position].document.vat_percent == entry.document.vat_percent
     }
   }
 
@@ -138,6 +149,15 @@ spec fn credited_vat(entries: [Entry], id: Str) -> Int {
   entries.sum(entry => if counts_against(entry, id) { entry.document.amounts.vat.units } else { 0 })
 }
 
+// The part of the invoice that the entries don't credit has the right VAT.
+spec fn has_right_vat_left(entries: [Entry], invoice: Document) -> Bool {
+  money.is_right_vat(
+    invoice.amounts.net.units - credited_net(entries, invoice.draft.id()),
+    invoice.amounts.vat.units - credited_vat(entries, invoice.draft.id()),
+    invoice.vat_percent,
+  )
+}
+
 pub type Decision =
   | number(Document)
   | repeat(Entry)           // The same draft has a number already.
@@ -190,6 +210,25 @@ pub fn Book.decide(self, prepared: Prepared, today: time.Date) -> Decision {
   claim if result is :number(document) {
     document.date == today
       or (document.date > today and any entry in @entries { entry.document.date == document.date })
+  }
+
+  // An invoice has the rate for its service date. The book doesn't claim that of all its entries,
+  // since a correction to the rates mustn't make old journals unreadable.
+  claim if result is :number(document) and document.draft is :invoice(invoice) {
+    document.vat_percent == money.vat_percent(invoice.service_date)
+  }
+
+  // A credit note keeps the VAT on the rest of its invoice right. One for all the rest gives back
+  // all the VAT that's left.
+  claim if result is :number(document) and document.draft is :credit_note(note) {
+    every entry in @entries {
+      if is_issued_invoice(entry, note.invoice)
+          and (has_right_vat_left(@entries, entry.document)
+            or credited_net(@entries, note.invoice) + prepared.net.units
+              == entry.document.amounts.net.units) {
+        has_right_vat_left(@entries + [Entry { document }], entry.document)
+      }
+    }
   }
 
   // A good draft isn't turned away.
@@ -274,6 +313,8 @@ pub fn Book.can_add(self, document: Document) -> Bool {
 
   match document.draft {
     :invoice(invoice) => invoice.service_date <= document.date
+      and document.client == invoice.client
+      and document.amounts == money.with_vat(document.amounts.net, document.vat_percent)
     :credit_note(note) => @can_credit(note, document)
   }
 }
@@ -284,6 +325,8 @@ fn Book.can_credit(self, note: CreditNote, document: Document) -> Bool {
   entry.document.draft is :invoice(_)
     and entry.outcome is some(:issued)
     and entry.document.date <= document.date
+    and entry.document.client == document.client
+    and entry.document.vat_percent == document.vat_percent
     and document.amounts.net <= left.net
     and document.amounts.vat <= left.vat
 }
@@ -304,6 +347,11 @@ pub fn Book.add(edit self, document: Document) {
   @series_ends[document.date.year] = SeriesEnd { number: document.number, date: document.date }
   @positions[document.draft.id()] = @entries.size
   @entries.push(Entry { document })
+
+  // A new invoice starts with no credit notes.
+  prove if document.draft is :invoice(invoice) {
+    credited_net(@entries, invoice.id) == 0 and credited_vat(@entries, invoice.id) == 0
+  }
 }
 
 // Gives the oldest pending entry its outcome.

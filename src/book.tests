@@ -87,6 +87,11 @@ test "an invoice that fails its checks can't be added" {
   expect book.can_add(good)
   expect not book.can_add(Document { ..good, date: date("2026-12-29") })
   expect not book.can_add(Document { ..good, draft: invoice("a", "99").draft })
+  expect not book.can_add(Document { ..good, client: "Jaan" })
+  expect not book.can_add(Document { ..good, vat_percent: 22 })
+
+  // It may have been issued before a rate was corrected.
+  expect book.can_add(Document { ..good, vat_percent: 22, amounts: Amounts { net: 100, vat: 22 } })
 
   :invoice(draft) = good.draft else panic("it's an invoice")
   free: Draft = :invoice(Invoice { ..draft, items: [] })
@@ -100,6 +105,8 @@ test "a document that would break a rule can't be added" {
   expect not book.can_add(Document { ..note, number: each(1, 3) })
   expect not book.can_add(Document { ..note, date: date("2027-01-07") })
   expect not book.can_add(Document { ..note, draft: invoice("a").draft })
+  expect not book.can_add(Document { ..note, client: "Jaan" })
+  expect not book.can_add(Document { ..note, vat_percent: 22 })
   expect not book.can_add(Document {
     ..note,
     draft: credit("b", "a", "100.01").draft,

@@ -23,16 +23,20 @@ pub fn vat_percent(date: time.Date) -> Percent {
   18
 }
 
-// Rounds to the nearest cent, and half a cent up.
+// VAT is rounded to the nearest cent, and half a cent up. The amounts are in cents.
+pub spec fn is_right_vat(net: Int, vat: Int, percent: Int) -> Bool {
+  -50 < vat * 100 - net * percent <= 50
+}
+
 fn vat_on(net: Amount, percent: Percent) -> Amount {
-  claim -50 < result.units * 100 - net.units * percent <= 50
+  claim is_right_vat(net.units, result.units, percent)
 
   Euros.units(Int((i128(net.units) * percent + 50) / 100))
 }
 
 pub fn with_vat(net: Amount, percent: Percent) -> Amounts {
   claim result.net == net
-  claim -50 < result.vat.units * 100 - net.units * percent <= 50
+  claim is_right_vat(net.units, result.vat.units, percent)
 
   Amounts { net, vat: vat_on(net, percent) }
 }
@@ -44,6 +48,9 @@ pub fn credit_from(left: Amounts, net: Amount, percent: Percent) -> Amounts {
   require net <= left.net
   claim result.net == net and result.vat <= left.vat
   claim if net == left.net { result == left }
+  claim if is_right_vat(left.net.units, left.vat.units, percent) {
+    is_right_vat(left.net.units - net.units, left.vat.units - result.vat.units, percent)
+  }
 
   Amounts { net, vat: left.vat - min(left.vat, vat_on(left.net - net, percent)) }
 }
@@ -53,4 +60,19 @@ pub fn needs_rounding(net: Amount, percent: Percent) -> Bool {
   claim result == (net.units * percent % 100 != 0)
 
   i128(net.units) * percent % 100 != 0
+}
+
+// Unless both need rounding, a credit gives back the same VAT whether or not an earlier one stands.
+pub proof fn earlier_credit_is_ignored(
+  left: Amounts,
+  earlier: Amount,
+  net: Amount,
+  percent: Percent,
+) {
+  require is_right_vat(left.net.units, left.vat.units, percent) and earlier + net <= left.net
+  require not (needs_rounding(earlier, percent) and needs_rounding(net, percent))
+
+  spec given = credit_from(left, earlier, percent)
+  claim credit_from(Amounts { net: left.net - given.net, vat: left.vat - given.vat }, net, percent)
+    == credit_from(left, net, percent)
 }
