@@ -25,12 +25,17 @@ pub data Entry { document: Document, outcome: Outcome? = none }
 data SeriesEnd { number: Size, date: time.Date }
 
 pub type Book {
+  pub readonly office: Text,
   pub readonly entries: List<Entry> = [],
   settled_count: Size = 0,
   positions: Map<Text, Size> = Map(),        // by the draft's id
   series_ends: Map<Int, SeriesEnd> = Map(),  // by year
   uncredited: Map<Text, Amounts> = Map(),    // by the invoice's id
 }
+  // It holds only its own office's documents.
+  claim every entry in @entries { entry.document.draft.office() == @office }
+  claim every method { @office == old @office }
+
   // Only a draft that passes its checks has a number.
   claim every entry in @entries { passes_checks(entry.document) }
 
@@ -158,6 +163,10 @@ spec fn has_right_vat_left(entries: [Entry], invoice: Document) -> Bool {
   )
 }
 
+pub spec fn are_filed_by_office(books: Map<Text, Book>) -> Bool {
+  every office, book in books { book.office == office }
+}
+
 pub type Decision =
   | number(Document)
   | repeat(Entry)           // The same draft has a number already.
@@ -181,10 +190,10 @@ pub fn Rejection.message(self) -> Text {
   }
 }
 
-pub fn Book.new() -> Book {
-  claim result.entries.is_empty()
+pub fn Book.new(office: Str) -> Book {
+  claim result.office == office and result.entries.is_empty()
 
-  Book {}
+  Book { office }
 }
 
 // Returns the entries that have no outcome yet, oldest first.
@@ -201,6 +210,7 @@ fn Book.next_in_series(self, date: time.Date) -> SeriesEnd {
 
 // Says what should happen to a draft now. It changes nothing, so only `add` can use up a number.
 pub fn Book.decide(self, prepared: Prepared, today: time.Date) -> Decision {
+  proved require prepared.draft.office() == @office
   claim if result is :number(document) {
     @can_add(document) and document.draft == prepared.draft and document.amounts.net == prepared.net
   }
@@ -306,6 +316,8 @@ fn Book.has_pending_credit(self, invoice_id: Str) -> Bool {
 // Returns whether the document may come next. All that `decide` numbers does, and one that's read
 // back from a file has to be tested.
 pub fn Book.can_add(self, document: Document) -> Bool {
+  if document.draft.office() != @office { return false }
+
   next = @next_in_series(document.date)
   if document.number != next.number or document.date != next.date { return false }
   if @positions.has(document.draft.id()) { return false }

@@ -14,14 +14,14 @@ fn Book.offer(edit self, prepared: Prepared, today: Str = "2027-01-08") -> Text 
 }
 
 fn book_with_invoice() -> Book {
-  var book = Book.new()
+  var book = Book.new("TLN")
   _ = book.offer(invoice("a"))
   book.settle(:issued)
   book
 }
 
 test "each year has its own series, whose dates hold when the clock goes back" {
-  var book = Book.new()
+  var book = Book.new("TLN")
   expect book.offer(invoice("a"), "2026-12-31") == "TLN-2026-00001 2026-12-31 124.00"
   expect book.offer(invoice("b"), "2027-01-02") == "TLN-2027-00001 2027-01-02 124.00"
   expect book.offer(invoice("c"), "2027-01-01") == "TLN-2027-00002 2027-01-02 124.00"
@@ -29,7 +29,7 @@ test "each year has its own series, whose dates hold when the clock goes back" {
 }
 
 test "a clock that's years ahead doesn't spoil this year's dates" {
-  var book = Book.new()
+  var book = Book.new("TLN")
   expect book.offer(invoice("a"), "2099-01-01") == "TLN-2099-00001 2099-01-01 124.00"
   expect book.offer(invoice("b")) == "TLN-2027-00001 2027-01-08 124.00"
 }
@@ -44,7 +44,7 @@ test "a repeat, a reused id and a future service use no number" {
 }
 
 test "a credit note waits until its invoice is issued, and isn't dated before it" {
-  var book = Book.new()
+  var book = Book.new("TLN")
   expect book.offer(credit("c", "a", "10")) == "waits for a"
   _ = book.offer(invoice("a"))
   expect book.offer(credit("c", "a", "10")) == "waits for a"
@@ -53,7 +53,7 @@ test "a credit note waits until its invoice is issued, and isn't dated before it
 }
 
 test "a credit note in a later year gives back the VAT that its invoice charged" {
-  var book = Book.new()
+  var book = Book.new("TLN")
   line = samples.invoice_line("a").replace("2026-12-30", "2025-06-30")
   expect book.offer(samples.prepared(line), "2025-07-01") == "TLN-2025-00001 2025-07-01 122.00"
   book.settle(:issued)
@@ -82,7 +82,7 @@ test "credits stop at the invoice's amount, and a cancelled one doesn't count" {
 }
 
 test "an invoice that fails its checks can't be added" {
-  book = Book.new()
+  book = Book.new("TLN")
   :number(good) = book.decide(invoice("a"), date("2026-12-30")) else panic("its service is done")
   expect book.can_add(good)
   expect not book.can_add(Document { ..good, date: date("2026-12-29") })
@@ -96,6 +96,12 @@ test "an invoice that fails its checks can't be added" {
   :invoice(draft) = good.draft else panic("it's an invoice")
   free: Draft = :invoice(Invoice { ..draft, items: [] })
   expect not book.can_add(Document { ..good, draft: free, amounts: Amounts { net: 0, vat: 0 } })
+}
+
+test "a book takes no other office's document" {
+  :number(document) =
+    Book.new("TLN").decide(invoice("a"), date("2027-01-08")) else panic("it's good")
+  expect not Book.new("TRT").can_add(document)
 }
 
 test "a document that would break a rule can't be added" {

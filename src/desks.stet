@@ -11,6 +11,8 @@ pub type BatchSize = Int where it >= 1
 // A prepared draft, and its line in the input.
 pub data Arrival { line: Int, prepared: Prepared }
 
+spec fn Arrival.is_for(self, office: Str) -> Bool { @prepared.draft.office() == office }
+
 pub data Batch {
   office: Text,
   documents: List<Document>,
@@ -18,20 +20,29 @@ pub data Batch {
 }
 
 type Desk {
-  book: Book = Book.new(),
+  book: Book,
   ready: Deque<Arrival> = Deque(),
   waiting: Map<Text, List<Arrival>> = Map(),  // credit notes, by their invoice's id
   is_active: Bool = false,                    // It's in line for a turn, or has a batch out.
 }
+  // It holds only its own office's drafts.
+  claim every arrival in @ready { arrival.is_for(@book.office) }
+  claim every _, notes in @waiting {
+    every note in notes { note.is_for(@book.office) }
+  }
 
 pub type Desks {
   by_office: Map<Text, Desk> = Map(),
   turns: Deque<Text> = Deque(),
   notices: List<Notice> = [],
 }
+  // No office has two books.
+  claim every office, desk in @by_office { desk.book.office == office }
 
 // Starts from the books of earlier runs. Their pending numbers go out first.
 pub fn Desks.new(take books: Map<Text, Book>) -> Desks {
+  proved require book.are_filed_by_office(books)
+
   var desks = Desks {}
   for office, saved in take books {
     is_active = not saved.pending().is_empty()
@@ -44,7 +55,7 @@ pub fn Desks.new(take books: Map<Text, Book>) -> Desks {
 
 pub fn Desks.receive(edit self, take arrival: Arrival) {
   office = arrival.prepared.draft.office()
-  edit desk = @by_office.get_or_insert_by(office, () => Desk {})
+  edit desk = @by_office.get_or_insert_by(office, () => Desk { book: Book.new(office) })
   if not desk.is_active { @turns.push_back(office) }
   desk.is_active = true
   desk.ready.push_back(arrival)
@@ -126,6 +137,8 @@ fn Desk.waiting_for(self, id: Str) -> [Arrival] { @waiting.get(id) else [] }
 
 // A credit note whose invoice hasn't come reserves nothing, since it may wait for ever.
 fn Desk.hold(edit self, invoice_id: Str, take note: Arrival, edit reservations: Reservations) {
+  proved require note.is_for(@book.office)
+
   if @book.find(invoice_id) is not none {
     reservations.invoice_by_id[note.prepared.draft.id()] = invoice_id
   }
@@ -138,6 +151,8 @@ pub fn Desks.settle(edit self, office: Str, outcomes: [Outcome]) {
   edit desk = @by_office[office]
   var woken = List<Arrival>()
   for outcome in outcomes {
+    invariant desk.book.office == office and every note in woken { note.is_for(office) }
+
     document = desk.book.pending()[0].document
     desk.book.settle(outcome)
     woken.append(desk.stop_waiting(document.draft.id()))
@@ -150,11 +165,20 @@ pub fn Desks.settle(edit self, office: Str, outcomes: [Outcome]) {
 
   // These arrived before all that are ready, so they keep their place.
   woken.sort_by_int(arrival => arrival.line)
-  while woken.pop() is some(arrival) { desk.ready.push_front(arrival) }
+  while woken.pop() is some(arrival) {
+    invariant desk.book.office == office and every note in woken { note.is_for(office) }
+
+    desk.ready.push_front(arrival)
+  }
+
   @turns.push_back(office)
 }
 
-fn Desk.stop_waiting(edit self, id: Str) -> List<Arrival> { @waiting.swap_remove(id) else [] }
+fn Desk.stop_waiting(edit self, id: Str) -> List<Arrival> {
+  claim every note in result { note.is_for(@book.office) }
+
+  @waiting.swap_remove(id) else []
+}
 
 // Rejects the credit notes that are still waiting, once no invoice can come.
 pub fn Desks.reject_waiting(edit self) {

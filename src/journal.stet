@@ -19,6 +19,8 @@ pub unique type Journal { log: wal.BlockingLog }
 
 // Creates the journal if there's none, and keeps other workers out of it until the program ends.
 pub fn open(folder: Path) -> (Journal, Map<Text, Book>) {
+  claim if succeeds { book.are_filed_by_office(result.1) }
+
   var books = Map<Text, Book>()
   log = wal.open_blocking(folder, log_name, page => replay(edit books, page))
   (Journal { log }, books)
@@ -26,6 +28,8 @@ pub fn open(folder: Path) -> (Journal, Map<Text, Book>) {
 
 // Reads the books as they stand, even while a worker is running.
 pub fn load(folder: Path) -> Map<Text, Book> {
+  claim if succeeds { book.are_filed_by_office(result) }
+
   var books = Map<Text, Book>()
   wal.read(folder, log_name, page => replay(edit books, page))
   books
@@ -38,11 +42,14 @@ pub fn Journal.save(edit self, take events: List<Event>) {
 
 // Returns false if the page can't be read, or would break a book's rules.
 fn replay(edit books: Map<Text, Book>, saved: [u8]) -> Bool {
+  claim if book.are_filed_by_office(old books) { book.are_filed_by_office(books) }
+
   page = bytes.try_decode<Page>(saved) else return false
   for event in page.events {
     match event {
       :numbered(document) => {
-        edit office_book = books.get_or_insert_by(document.draft.office(), () => Book.new())
+        office = document.draft.office()
+        edit office_book = books.get_or_insert_by(office, () => Book.new(office))
         if not office_book.can_add(document) { return false }
         office_book.add(document)
       }

@@ -5,7 +5,7 @@ import ./samples
 with Fs, Disk, FileInfo, FileControl = FakeDisk.new()
 
 fn document(id: Str, number: Size) -> Document {
-  :number(first) = Book.new().decide(samples.invoice(id), samples.date("2027-01-08"))
+  :number(first) = Book.new("TLN").decide(samples.invoice(id), samples.date("2027-01-08"))
     else panic("it's a good draft")
   Document { ..first, number }
 }

@@ -9,7 +9,7 @@ fn Book.record(edit self, prepared: Prepared, today: Str, outcome: Outcome?) {
 }
 
 test "each series has a row for every number, and totals only what was issued" {
-  var tallinn = Book.new()
+  var tallinn = Book.new("TLN")
   tallinn.record(invoice("a", "1000"), "2026-12-31", :issued)
   tallinn.record(credit("b", "a", "0.50"), "2027-01-02", :issued)
   tallinn.record(invoice("c"), "2027-01-02", :cancelled("it was refused"))
@@ -33,7 +33,7 @@ test "each series has a row for every number, and totals only what was issued" {
 }
 
 test "a total can be larger than 64 bits" {
-  var tallinn = Book.new()
+  var tallinn = Book.new("TLN")
   for n in 0..100 {
     tallinn.record(invoice("{n}", "1000000000000000"), "2027-01-08", :issued)
   }

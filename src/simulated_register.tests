@@ -9,7 +9,7 @@ with Fs, Disk, FileInfo, FileControl = FakeDisk.new()
 fn record(number: Size, client: Str = "Mari") -> Record {
   draft = samples.prepared(samples.invoice_line("{number}", client: client))
   :number(first) =
-    Book.new().decide(draft, samples.date("2027-01-08")) else panic("it's a good draft")
+    Book.new("TLN").decide(draft, samples.date("2027-01-08")) else panic("it's a good draft")
   Record { document: Document { ..first, number }, outcome: :issued }
 }
 
