@@ -4,6 +4,8 @@ import time
 import ./drafts { CreditNote, Draft, Invoice, Label, Prepared }
 import ./money { Amount, Amounts, Euros, Percent }
 
+part proofs/book
+
 // A numbered draft. It belongs to the series for its office and the year of its date.
 pub data Document {
   number: Size,
@@ -165,6 +167,23 @@ spec fn has_right_vat_left(entries: [Entry], invoice: Document) -> Bool {
 
 pub spec fn are_filed_by_office(books: Map<Text, Book>) -> Bool {
   every office, book in books { book.office == office }
+}
+
+// No two entries of a book have the same full number, as it's printed and sent to the register.
+pub proof fn numbers_differ_within(book: Book, earlier: Size, later: Size) {
+  require earlier < later < book.entries.size
+  claim book.entries[earlier].document.full_number() != book.entries[later].document.full_number()
+
+  count_grows(book.entries, earlier, later)
+  full_number_reads_back(book.entries[earlier].document, book.entries[later].document)
+}
+
+// Nor do entries of two offices' books.
+pub proof fn numbers_differ_between(first: Book, second: Book, one: Entry, other: Entry) {
+  require first.office != second.office and first.entries.has(one) and second.entries.has(other)
+  claim one.document.full_number() != other.document.full_number()
+
+  full_number_reads_back(one.document, other.document)
 }
 
 pub type Decision =
