@@ -1,10 +1,11 @@
 // Holds prepared drafts until their office can submit a batch, and numbers them only then. Offices
 // take turns, and each has at most one batch out.
 import time
-import ./book { Book, Document, Outcome }
+import ./book { Book, Entry }
 import ./drafts { Draft, Prepared }
 import ./money
 import ./notices { Notice }
+import ./register { Batch, Record }
 
 pub type BatchSize = Int where it >= 1
 
@@ -12,12 +13,6 @@ pub type BatchSize = Int where it >= 1
 pub data Arrival { line: Int, prepared: Prepared }
 
 spec fn Arrival.is_for(self, office: Str) -> Bool { @prepared.draft.office() == office }
-
-pub data Batch {
-  office: Text,
-  documents: List<Document>,
-  is_resumed: Bool = false,  // An earlier run numbered it, and may have submitted it.
-}
 
 type Desk {
   book: Book,
@@ -146,32 +141,76 @@ fn Desk.hold(edit self, invoice_id: Str, take note: Arrival, edit reservations: 
   @waiting.get_or_insert(invoice_id, []).push(note)
 }
 
-// Ends the office's batch, with an outcome for each of its documents.
-pub fn Desks.settle(edit self, office: Str, outcomes: [Outcome]) {
-  edit desk = @by_office[office]
-  var woken = List<Arrival>()
-  for outcome in outcomes {
-    invariant desk.book.office == office and every note in woken { note.is_for(office) }
+// The office's book has the record's document, with the record's outcome.
+pub spec fn Desks.has_settled(self, office: Str, record: Record) -> Bool {
+  @by_office.get(office) is some(desk) and desk.book.entries.has(entry_of(record))
+}
 
-    document = desk.book.pending()[0].document
-    desk.book.settle(outcome)
-    woken.append(desk.stop_waiting(document.draft.id()))
-    if document.draft is :credit_note(note) { woken.append(desk.stop_waiting(note.invoice)) }
-    @notices.push(match outcome {
-      :issued => :issued(document)
-      :cancelled(reason) => :cancelled(document, reason)
-    })
+spec fn entry_of(record: Record) -> Entry {
+  Entry { document: record.document, outcome: record.outcome }
+}
+
+// Ends the office's batch, with a record for each of its documents.
+pub fn Desks.settle(edit self, office: Str, records: [Record]) {
+  claim every record in records { @has_settled(office, record) }
+  claim @notices == old @notices + records.map(record => notice_of(record))
+
+  edit desk = @by_office[office]
+  enter_outcomes(edit desk.book, records)
+  desk.wake(records)
+  @notices.append(records.map(record => notice_of(record)))
+  @turns.push_back(office)
+}
+
+fn enter_outcomes(edit office_book: Book, records: [Record]) {
+  require office_book.pending().size == records.size
+  require every at, entry in office_book.pending() { entry.document == records[at].document }
+
+  // Each pending entry gets its own record's outcome, and no other entry changes.
+  spec first = (old office_book).entries.size - records.size
+  claim office_book.entries
+    == (old office_book).entries[..first] + records.map(record => entry_of(record))
+  claim office_book.office == (old office_book).office
+
+  for done, record in records {
+    invariant office_book.office == (old office_book).office
+    invariant office_book.pending() == (old office_book).pending()[done..]
+    invariant office_book.entries
+      == (old office_book).entries[..first]
+        + records[..done].map(one => entry_of(one))
+        + office_book.pending()
+
+    office_book.settle(record.outcome)
+  }
+}
+
+// Gives another turn to the credit notes that were waiting for these documents.
+fn Desk.wake(edit self, records: [Record]) {
+  claim identical(@book, old @book)
+
+  var woken = List<Arrival>()
+  for record in records {
+    invariant every note in woken { note.is_for(@book.office) }
+
+    draft = record.document.draft
+    woken.append(@stop_waiting(draft.id()))
+    if draft is :credit_note(note) { woken.append(@stop_waiting(note.invoice)) }
   }
 
   // These arrived before all that are ready, so they keep their place.
   woken.sort_by_int(arrival => arrival.line)
   while woken.pop() is some(arrival) {
-    invariant desk.book.office == office and every note in woken { note.is_for(office) }
+    invariant every note in woken { note.is_for(@book.office) }
 
-    desk.ready.push_front(arrival)
+    @ready.push_front(arrival)
   }
+}
 
-  @turns.push_back(office)
+fn notice_of(record: Record) -> Notice {
+  match record.outcome {
+    :issued => :issued(record.document)
+    :cancelled(reason) => :cancelled(record.document, reason)
+  }
 }
 
 fn Desk.stop_waiting(edit self, id: Str) -> List<Arrival> {

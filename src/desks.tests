@@ -1,3 +1,4 @@
+import ./book { Outcome }
 import ./samples { credit_line, invoice_line }
 
 fn desks_with(lines: [Text]) -> Desks {
@@ -15,6 +16,15 @@ fn Desks.next(edit self) -> Text {
   batch.documents.map(document => "{document.full_number()} {document.draft.id()}").join(", ")
 }
 
+fn Desks.end_batch(edit self, office: Str, outcomes: [Outcome]) {
+  var records = List<Record>()
+  for at, entry in @by_office[office].book.pending() {
+    records.push(Record { document: entry.document, outcome: outcomes[at] })
+  }
+
+  @settle(office, records)
+}
+
 fn Desks.messages(edit self) -> List<Text> { @take_notices().map(notice => notice.message()) }
 
 test "offices take turns, and a draft has no number until its office's last batch has settled" {
@@ -29,7 +39,7 @@ test "offices take turns, and a draft has no number until its office's last batc
   expect desks.next() == "nothing"
   expect desks.by_office["TLN"].book.find("c") is none
 
-  desks.settle("TLN", [:issued, :cancelled("refused")])
+  desks.end_batch("TLN", [:issued, :cancelled("refused")])
   expect desks.next() == "TLN-2027-00003 c"
   expect desks.messages() == [
     "issued TLN-2027-00001, invoice a, 124.00 EUR",
@@ -46,7 +56,7 @@ test "credit notes wait for their invoices without holding up others, and keep t
     invoice_line("c"),
   ])
   expect desks.next() == "TLN-2027-00001 a, TLN-2027-00002 b"
-  desks.settle("TLN", [:issued, :issued])
+  desks.end_batch("TLN", [:issued, :issued])
   expect desks.next() == "TLN-2027-00003 x, TLN-2027-00004 y"
 }
 
@@ -54,16 +64,16 @@ test "a credit note isn't rejected because of one that's then cancelled" {
   var desks =
     desks_with([invoice_line("a"), credit_line("x", "a", "60"), credit_line("y", "a", "60")])
   expect desks.next() == "TLN-2027-00001 a"
-  desks.settle("TLN", [:issued])
+  desks.end_batch("TLN", [:issued])
   expect desks.next() == "TLN-2027-00002 x"
-  desks.settle("TLN", [:cancelled("refused")])
+  desks.end_batch("TLN", [:cancelled("refused")])
   expect desks.next() == "TLN-2027-00003 y"
 }
 
 test "a credit note that may not fit holds up its invoice's later ones, and nothing else" {
   var desks = desks_with([invoice_line("a")])
   _ = desks.next()
-  desks.settle("TLN", [:issued])
+  desks.end_batch("TLN", [:issued])
   later = [
     credit_line("x", "a", "60"),
     credit_line("y", "a", "60"),
@@ -75,7 +85,7 @@ test "a credit note that may not fit holds up its invoice's later ones, and noth
   }
 
   expect desks.next() == "TLN-2027-00002 x, TLN-2027-00003 b"
-  desks.settle("TLN", [:issued, :issued])
+  desks.end_batch("TLN", [:issued, :issued])
   expect desks.next() == "TLN-2027-00004 z"
   expect desks.messages().last()
     == "rejected line 3: its invoice has only 40.00 left to credit, before VAT"
@@ -85,7 +95,7 @@ test "a credit note that may not fit holds up its invoice's later ones, and noth
 fn issued_from(lines: [Text], size: BatchSize) -> List<Text> {
   var desks = desks_with(lines), issued = List<Text>()
   while desks.next_batch(samples.date("2027-01-08"), size) is some(batch) {
-    desks.settle(batch.office, batch.documents.map(_ => Outcome.issued))
+    desks.end_batch(batch.office, batch.documents.map(_ => Outcome.issued))
     issued.append(batch.documents.map(one => "{one.draft.title()} {one.amounts.net}"))
   }
 
@@ -126,7 +136,7 @@ test "a cancelled credit note doesn't leave the next one with the wrong VAT" {
     credit_line("y", "a", "0.02"),
   ])
   while desks.next_batch(samples.date("2027-01-08"), each(1, 100)) is some(batch) {
-    desks.settle("TLN", batch.documents.map(document => {
+    desks.end_batch("TLN", batch.documents.map(document => {
       if document.draft.id() == "x" { Outcome.cancelled("refused") } else { :issued }
     }))
   }
@@ -143,7 +153,7 @@ test "credit notes on one invoice share a batch if at most one has VAT that's ro
     credit_line("y", "a", prices.1),
   ])
   _ = desks.next()
-  desks.settle("TLN", [:issued])
+  desks.end_batch("TLN", [:issued])
   expect desks.next() == "TLN-2027-00002 x, TLN-2027-00003 y"
 }
 
@@ -154,7 +164,7 @@ test "a credit note whose invoice never comes, or is another office's, is reject
     invoice_line("a"),
   ])
   expect desks.next() == "TLN-2027-00001 a"
-  desks.settle("TLN", [:issued])
+  desks.end_batch("TLN", [:issued])
   expect desks.next() == "nothing"
   desks.reject_waiting()
   expect desks.messages()[1..] == [

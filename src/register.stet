@@ -1,7 +1,6 @@
 // The outside register, and how a batch gets recorded there despite silences.
 import tasks
 import ./book { Document, Outcome }
-import ./desks { Batch }
 
 // What the register keeps under a number: the document, or its cancellation.
 pub data Record { document: Document, outcome: Outcome }
@@ -34,12 +33,22 @@ pub fn Failure.message(self) -> Text {
   }
 }
 
+// What the register has recorded for each of a batch's documents. Only `settle` makes one.
+pub type Receipt { pub readonly office: Text, pub readonly records: List<Record> }
+
+// The register has said that it holds exactly this.
+spec fn is_confirmed(record: Record) -> Bool {
+  any Register.call(_) returned reply {
+    reply is :answered(answers) and answers.has(:holds(record))
+  }
+}
+
 // One number of a batch: what we want recorded under it, until we know what is.
 data Slot { record: Record, is_recorded: Bool = false }
 
-// Returns what the register has recorded for each of the batch's documents. A document that it
-// refuses has its number cancelled, since the numbers after it may be recorded already.
-pub fn settle(batch: Batch, patience: Patience) -> List<Outcome> {
+// A document that the register refuses has its number cancelled, since the numbers after it may be
+// recorded already.
+pub fn settle(batch: Batch, patience: Patience) -> Receipt {
   // After silence, nothing is submitted until a question has been answered.
   claim before exchange(request, _) {
     request is :look_up(_)
@@ -47,12 +56,26 @@ pub fn settle(batch: Batch, patience: Patience) -> List<Outcome> {
   }
 
   claim never uses Register except [exchange]
-  claim if succeeds { result.size == batch.documents.size }
+
+  // Each document comes back in its place, with the outcome that the register gave for it.
+  claim if succeeds {
+    result.office == batch.office
+      and result.records.size == batch.documents.size
+      and every at, record in result.records {
+        record.document == batch.documents[at] and is_confirmed(record)
+      }
+  }
 
   var slots =
     batch.documents.map(document => Slot { record: Record { document, outcome: :issued } })
   var is_unsure = batch.is_resumed, setbacks = 0
   while slots.find_where(slot => not slot.is_recorded) is some(first_open) {
+    invariant slots.size == batch.documents.size
+    invariant every at, slot in slots { slot.record.document == batch.documents[at] }
+    invariant every slot in slots {
+      if slot.is_recorded { is_confirmed(slot.record) }
+    }
+
     number = slots[first_open].record.document.full_number()
     if setbacks >= patience.tries { fail Failure.gave_up(number) }
 
@@ -75,7 +98,7 @@ pub fn settle(batch: Batch, patience: Patience) -> List<Outcome> {
     is_unsure = false
   }
 
-  slots.map(slot => slot.record.outcome)
+  Receipt { office: batch.office, records: slots.map(slot => slot.record) }
 }
 
 fn Request.size(self) -> Size {
@@ -87,6 +110,10 @@ fn Request.size(self) -> Size {
 
 // Returns none if there's no telling what the register did.
 fn exchange(request: Request, timeout: Duration) -> List<Answer>? {
+  claim if succeeds and result is some(answers) {
+    any Register.call(_) returned reply { reply == :answered(answers) }
+  }
+
   match tasks.limit_waits(timeout, () => Register.call(request)) {
     :answered(answers) if answers.size == request.size() => answers
     :broken(why) => fail Failure.broken(why)
@@ -99,6 +126,11 @@ fn exchange(request: Request, timeout: Duration) -> List<Answer>? {
 
 // Gives each open slot its answer, and returns whether any of them got further.
 fn take_in(edit slots: [Slot], answers: [Answer]) -> Bool {
+  claim every at, slot in slots {
+    slot.record.document == (old slots)[at].record.document
+      and (slot == (old slots)[at] or not slot.is_recorded or answers.has(:holds(slot.record)))
+  }
+
   var answered = 0, has_progress = false
   for edit slot in slots {
     if slot.is_recorded { continue }
@@ -130,4 +162,10 @@ fn Slot.take_answer(edit self, answer: Answer) -> Bool {
   }
 
   true
+}
+
+pub data Batch {
+  office: Text,
+  documents: List<Document>,
+  is_resumed: Bool = false,  // An earlier run numbered it, and may have submitted it.
 }

@@ -19,6 +19,8 @@ fn batch_for(clients: [Str]) -> Batch {
   office.next_batch(samples.date("2027-01-08"), 10) else panic("there are drafts")
 }
 
+fn Receipt.outcomes(self) -> List<Outcome> { @records.map(record => record.outcome) }
+
 // Describes the requests so far.
 fn requests() -> List<Text> {
   Register.call.calls.map(call => match call.args.request {
@@ -28,7 +30,8 @@ fn requests() -> List<Text> {
 }
 
 test "a refused document's number is cancelled, and the others stand" {
-  expect settle(batch_for(["Mari", "Nobody", "Jaan"]), patience) == [:issued, refusal, :issued]
+  expect settle(batch_for(["Mari", "Nobody", "Jaan"]), patience).outcomes()
+    == [:issued, refusal, :issued]
   expect requests() == ["submit [1, 2, 3]", "submit [2]"]
   expect Register.records["TLN-2027-00002"].outcome == refusal
 }
@@ -38,12 +41,12 @@ test "after silence it asks, and sends again only what's missing" {
   Register.records["TLN-2027-00002"] = Record { document: batch.documents[1], outcome: :issued }
   Register.call.answer_next(each(:timed_out, :malformed, :answered([])))
   Register.call.answer_next(:timed_out)
-  expect settle(batch, patience) == [:issued, :issued, :issued]
+  expect settle(batch, patience).outcomes() == [:issued, :issued, :issued]
   expect requests() == ["submit [1, 2, 3]", "look up 3", "look up 3", "submit [1, 3]"]
 }
 
 test "an earlier run's batch begins with a question" {
-  expect settle(Batch { ..batch_for(["Mari"]), is_resumed: true }, patience) == [:issued]
+  expect settle(Batch { ..batch_for(["Mari"]), is_resumed: true }, patience).outcomes() == [:issued]
   expect requests() == ["look up 1", "submit [1]"]
 }
 
@@ -51,7 +54,7 @@ test "a document that gets there before its cancellation is issued" {
   batch = batch_for(["Mari"])
   Register.call.answer_next(:answered([:refused("not now")]))
   Register.records["TLN-2027-00001"] = Record { document: batch.documents[0], outcome: :issued }
-  expect settle(batch, patience) == [:issued]
+  expect settle(batch, patience).outcomes() == [:issued]
 }
 
 test "it gives up on a register that answers questions and loses every submission" {
@@ -74,10 +77,8 @@ test "a different document under one of our numbers stops the batch" {
 fn settle_in_the_end(batch: Batch) -> List<Outcome> {
   var is_resumed = false
   loop {
-    return settle(
-      Batch { ..batch, is_resumed },
-      Patience { timeout: 1m, tries: 100 },
-    ) catch :broken(_) {
+    return settle(Batch { ..batch, is_resumed }, Patience { timeout: 1m, tries: 100 })
+        .outcomes() catch :broken(_) {
       is_resumed = true
       continue
     }

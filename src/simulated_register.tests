@@ -1,7 +1,6 @@
 import system { FakeDisk }
 import ./book { Book, Document }
-import ./desks { Batch }
-import ./register { Patience }
+import ./register { Batch, Patience }
 import ./samples
 
 with Fs, Disk, FileInfo, FileControl = FakeDisk.new()
@@ -55,8 +54,8 @@ test "a batch settles however the register misbehaves" (seed: u64) {
   archive = open("register", Behavior { silence_percent: 60, seed, refused_clients: ["Jaan"] })
   with Clerk = archive {
     with Register = Connection { delay: 10ms } {
-      expect register.settle(batch, Patience { timeout: 1s, tries: 200 })
-        is [:issued, :cancelled(_), :issued]
+      receipt = register.settle(batch, Patience { timeout: 1s, tries: 200 })
+      expect receipt.records.map(held => held.outcome) is [:issued, :cancelled(_), :issued]
     }
   }
 }

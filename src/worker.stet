@@ -5,12 +5,12 @@ import queue { Queue }
 import tasks
 import time
 import zone
-import ./book { Outcome }
-import ./desks { Batch, BatchSize, Desks }
+import ./book
+import ./desks { BatchSize, Desks }
 import ./intake { Intake }
 import ./journal { Event, Journal }
 import ./notices { Notice }
-import ./register { Patience }
+import ./register { Batch, Patience, Receipt }
 
 const estonia = zone.parse_posix("EET-2EEST,M3.5.0/3,M10.5.0/4") else panic("that's a valid zone")
 
@@ -28,7 +28,7 @@ pub data Settings {
 
 pub data Interrupted {}
 
-type News = arrived(List<Intake>) | input_ended | settled(office: Text, List<Outcome>)
+type News = arrived(List<Intake>) | input_ended | settled(Receipt)
 
 type Coordinator {
   desks: Desks,
@@ -46,6 +46,9 @@ pub fn run<E>(
   settings: Settings,
   tell: fn([Notice]) fails E,
 ) {
+  // A number is settled only by a receipt from the register.
+  claim never uses book.Book.settle except [Coordinator.enter, tell]
+
   Queue<News>.new(inbox_size).with_handle(inbox => {
     Queue<Batch>.new(settings.connections).with_handle(outbox => {
       _ = tasks.all(
@@ -68,7 +71,7 @@ pub fn run<E>(
         },
         () => tasks.each_index(settings.connections, _ => {
           while queue.pop(outbox) is :ok(batch) {
-            send(inbox, :settled(batch.office, register.settle(batch, settings.patience)))
+            send(inbox, :settled(register.settle(batch, settings.patience)))
           }
         }),
       )
@@ -89,12 +92,18 @@ fn Coordinator.hear(edit self, take news: News) {
       }
     }
     :input_ended => @has_input_ended = true
-    :settled(office, outcomes) => {
-      @desks.settle(office, outcomes)
-      @unsaved.append(outcomes.map(outcome => Event.settled(office, outcome)))
-      @batches_out -= 1
-    }
+    :settled(receipt) => @enter(receipt)
   }
+}
+
+fn Coordinator.enter(edit self, receipt: Receipt) {
+  claim every record in receipt.records { @desks.has_settled(receipt.office, record) }
+  claim @unsaved
+    == old @unsaved + receipt.records.map(record => Event.settled(receipt.office, record.outcome))
+
+  @desks.settle(receipt.office, receipt.records)
+  @unsaved.append(receipt.records.map(record => Event.settled(receipt.office, record.outcome)))
+  @batches_out -= 1
 }
 
 // Numbers a batch for each connection that's free. They must be saved before they're sent.
