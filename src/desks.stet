@@ -61,6 +61,8 @@ pub fn Desks.reject(edit self, line: Int, reason: Str) { @notices.push(:rejected
 
 // Numbers a batch for the next office that has one. Call it only when it can be submitted at once.
 pub fn Desks.next_batch(edit self, today: time.Date, size: BatchSize) -> Batch? {
+  claim never uses Book.add except [Desk.number_drafts]
+
   while @turns.pop_front() is some(office) {
     edit desk = @by_office[office]
     is_resumed = not desk.book.pending().is_empty()
@@ -85,6 +87,13 @@ fn Reservations.are_threatened_by(self, draft: Draft) -> Bool {
 }
 
 fn Desk.number_drafts(edit self, today: time.Date, size: BatchSize, edit told: List<Notice>) {
+  // What's numbered is just what the book decided on, so all that `decide` claims is true of it.
+  claim before Book.add(_, document) {
+    last Book.decide(_, _, date) returned decision
+      and decision == :number(document)
+      and date == today
+  }
+
   var reservations = Reservations {}, rounded_invoices = Set<Text>()
   while @book.pending().size < size and @ready.pop_front() is some(arrival) {
     // Whether the id is free won't be known until this batch has settled, so the batch ends here.

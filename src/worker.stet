@@ -46,13 +46,20 @@ pub fn run<E>(
   settings: Settings,
   tell: fn([Notice]) fails E,
 ) {
-  // A number is settled only by a receipt from the register.
+  // A number is given out only for a batch, and settled only by a receipt from the register.
+  claim never uses book.Book.add except [Desks.next_batch, tell]
   claim never uses book.Book.settle except [Coordinator.enter, tell]
 
   Queue<News>.new(inbox_size).with_handle(inbox => {
     Queue<Batch>.new(settings.connections).with_handle(outbox => {
       _ = tasks.all(
         () => {
+          // No batch is sent until the journal has been saved since it was numbered.
+          claim before send<Batch>(_, _) {
+            Journal.save never failed
+              and Journal.save.calls.size == Coordinator.number_batches.calls.size
+          }
+
           var coordinator = Coordinator { desks }
           loop {
             batches = coordinator.number_batches(settings)
