@@ -1,6 +1,7 @@
 // Lays out the journal for people: a table for each series, with a row for every number.
 import unicode
 import ./book { Book, Entry }
+import ./money { Amounts }
 
 // In cents. A year's documents can add up to more than any one may hold.
 data Totals { net: i128 = 0, vat: i128 = 0 }
@@ -11,21 +12,76 @@ const headings: List<Text> = [
 
 const alignments: List<unicode.Align> = [:left, :left, :left, :left, :right, :right, :right, :right]
 
+// In cents: the invoices that have been issued, less the credit notes.
+spec fn billed(entries: [Entry], part: fn(Amounts) -> Int) -> Int {
+  entries.sum(entry => match (entry.outcome, entry.document.draft) {
+    (some(:issued), :invoice(_)) => part(entry.document.amounts)
+    (some(:issued), :credit_note(_)) => -part(entry.document.amounts)
+    else => 0
+  })
+}
+
+spec fn billed_net(entries: [Entry]) -> Int { billed(entries, amounts => amounts.net.units) }
+spec fn billed_vat(entries: [Entry]) -> Int { billed(entries, amounts => amounts.vat.units) }
+
+// The cell has that many cents, as euros with two decimal places.
+spec fn shows(cell: Str, cents: Int) -> Bool {
+  size = if cents < 0 { -cents } else { cents }
+  digits = signed_decimal(size / 100) + ['.'] + zero_padded(size % 100, 2)
+  cell.bytes == if cents < 0 { ['-'] + digits } else { digits }
+}
+
+// The row has the entries' totals under Net, VAT and Total.
+spec fn shows_totals(row: [Text], entries: [Entry]) -> Bool {
+  row.size >= 7
+    and shows(row[4], billed_net(entries))
+    and shows(row[5], billed_vat(entries))
+    and shows(row[6], billed_net(entries) + billed_vat(entries))
+}
+
+// The row has the entry's number, its own amounts if it's issued, and the total up to and with it.
+spec fn is_row_for(row: [Text], entries: [Entry], at: Int) -> Bool {
+  0 <= at < entries.size
+    and row.size == 9
+    and row[0] == entries[at].document.full_number()
+    and (if entries[at].outcome is some(:issued) {
+      shows_totals(row, [entries[at]])
+    } else {
+      row[4..7].all(cell => cell.is_empty())
+    })
+    and shows(row[7], billed_net(entries[..at + 1]) + billed_vat(entries[..at + 1]))
+}
+
 pub fn render(books: Map<Text, Book>) -> Text {
+  // A table is made from all of one year's entries in a book, in order.
+  claim before series_rows(entries, office_book) {
+    entries.first() is some(first)
+      and entries
+        == office_book.entries.filter(entry => entry.document.date.year == first.document.date.year)
+  }
+
   var tables = List<Text>()
   for office in books.keys().sorted() {
     by_year = books[office].entries.group_by(entry => entry.document.date.year)
     for year in by_year.keys().sorted() {
-      tables.push("Series {office}-{year}, in euros\n{series_table(by_year[year], books[office])}")
+      rows = [copy headings] + series_rows(by_year[year], books[office])
+      tables.push("Series {office}-{year}, in euros\n{unicode.format_table(rows, alignments)}")
     }
   }
 
   tables.join("\n")
 }
 
-fn series_table(entries: [Entry], office_book: Book) -> Text {
-  var rows: List<List<Text>> = [headings], running = Totals {}
-  for entry in entries {
+// Returns a row for each entry, and then one for the totals.
+fn series_rows(entries: [Entry], office_book: Book) -> List<List<Text>> {
+  claim result.size == entries.size + 1 and shows_totals(result[entries.size], entries)
+  claim every at in 0..entries.size { is_row_for(result[at], entries, at) }
+
+  var rows = List<List<Text>>(), running = Totals {}
+  for at, entry in entries {
+    invariant running.net == billed_net(entries[..at]) and running.vat == billed_vat(entries[..at])
+    invariant rows.size == at and every done in 0..at { is_row_for(rows[done], entries, done) }
+
     change = change_from(entry)
     running.net += change.net
     running.vat += change.vat
@@ -40,7 +96,7 @@ fn series_table(entries: [Entry], office_book: Book) -> Text {
   }
 
   rows.push(["Total", "", "", ""] + running.cells())
-  unicode.format_table(rows, alignments)
+  rows
 }
 
 // Only what has been issued counts, and a credit note counts against the total.
@@ -70,6 +126,8 @@ fn note_on(entry: Entry, office_book: Book) -> Text {
 fn Totals.cells(self) -> List<Text> { [euros(@net), euros(@vat), euros(@net + @vat)] }
 
 fn euros(cents: i128) -> Text {
-  if cents < 0 { return "-{euros(-cents)}" }
-  "{cents / 100}.{Int(cents % 100).zero_pad(2)}"
+  claim shows(result, cents)
+
+  (sign, size) = if cents < 0 { ("-", -cents) } else { ("", cents) }
+  "{sign}{size / 100}.{Int(size % 100).zero_pad(2)}"
 }

@@ -36,14 +36,23 @@ code=0
 
 "$PROGRAM" journal books > journal
 awk '
-  /^Series/ { count = 0 }
+  function cents(euros) { sub(/\./, "", euros); return euros + 0 }
+  /^Series/ { count = 0; running = 0 }
   /^N[0-9]/ {
     split($1, number, "-")
     if (number[3] + 0 != ++count) { print "out of sequence: " $0; exit }
     if (seen[$3 == "invoice" ? $4 : $5]++) { print "numbered twice: " $0; exit }
     kinds[/PENDING/ ? "pending" : /CANCELLED/ ? "cancelled" : $3]++
+
+    if (/CANCELLED/) shown = $6
+    else if ($3 == "invoice") { running += 12400; shown = $9 }
+    else { running -= 7440; shown = $10 }
+    if (cents(shown) != running) { print "wrong running total: " $0; exit }
   }
-  /^Total/ { total += $4 }
+  /^Total/ {
+    if (cents($4) != running) { print "wrong total: " $0; exit }
+    total += $4
+  }
   END {
     printf "%d invoices, %d credit notes, ", kinds["invoice"], kinds["credit"]
     printf "%d cancelled, %d pending, %.2f\n", kinds["cancelled"], kinds["pending"], total
