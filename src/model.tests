@@ -1,89 +1,118 @@
-// Compares the whole command with a plain model, which takes one draft at a time and has no
-// register.
+// Compares the program with the plain model.
 import server/scenarios { run_command }
 import ./main
-import ./samples { credit_line, invoice_line }
+import ./plain_model { Conditions, Model, Numbered, Sample, euros, verdicts_in }
 
 // With so few of each, drafts often meet.
 type Office = tln | trt
-type InvoiceId = a | b | c
+type Id = a | b | c
 type Cents = Int where 0 <= it <= 99
 
-data Sample { office: Office, invoice: InvoiceId, cents: Cents, kind: Kind }
-type Kind = invoice | refused_invoice | credit_note
-type Samples = List<Sample> where it.size <= 16
-type SmallBatch = Int where 1 <= it <= 4
+table Day   | date: Str {
+  early     | "2026-12-30"
+  year_end  | "2026-12-31"
+  new_year  | "2027-01-01"
+  day_after | "2027-01-02"
+}
 
-fn Office.code(self) -> Text { @name.upper_ascii() }
-fn euros(cents: Int) -> Text { "{cents / 100}.{(cents % 100).zero_pad(2)}" }
-fn with_vat(cents: Int) -> Int { (cents * 124 + 50) / 100 }
+table Shape       | client: Str | service_date: Str {
+  usual           | "Mari"      | "2026-12-30"
+  refused         | "Nobody"    | "2026-12-30"
+  at_an_old_rate  | "Jaan"      | "2025-06-30"
+  maybe_too_early | "Mari"      | "2026-12-31"
+}
 
-fn Sample.line(self, at: Int) -> Text {
-  match @kind {
-    :invoice => invoice_line(@invoice.name, euros(@cents), @office.code())
-    :refused_invoice => invoice_line(@invoice.name, euros(@cents), @office.code(), "Nobody")
-    :credit_note => credit_line("{at}", @invoice.name, euros(@cents), @office.code())
+// A credit note has an id of its own, unless it takes one that other drafts may have.
+type Kind = invoice(Shape) | credit_note | credit_note_named(Id)
+data Choice { office: Office, invoice: Id, cents: Cents, kind: Kind }
+type Choices = List<Choice> where it.size <= 16
+
+table BatchSize | size: Int {
+  one           | 1
+  two           | 2
+  three         | 3
+  four          | 4
+  large         | 100
+}
+
+// With `is_resent`, the run's input begins with all of the last one's.
+data Run { choices: Choices, is_resent: Bool, day: Day, batch: BatchSize, refuses_mari: Bool }
+type Runs = List<Run> where it.size <= 4
+
+fn Choice.sample(self, own_id: Str) -> Sample {
+  (id, kind): (Str, plain_model.Kind) = match @kind {
+    :invoice(shape) => (@invoice.name, :invoice(shape.client, shape.service_date))
+    :credit_note => (own_id, :credit_note(@invoice.name))
+    :credit_note_named(name) => (name.name, :credit_note(@invoice.name))
   }
+
+  Sample { office: @office.name.upper_ascii(), id, cents: @cents, kind }
 }
 
-// A draft for nothing fails its checks, and is about no invoice.
-fn Sample.is_about(self, office: Office, id: InvoiceId) -> Bool {
-  @office == office and @invoice == id and @cents > 0
+// Returns a row's cells from Date to Running total, without the blank ones.
+fn expected_cells(one: Numbered, running_total: Int) -> Text {
+  amounts = if one.is_cancelled { "" } else { " {amount_cells(one.net, one.vat)}" }
+  "{one.date} {one.sample.title()} {one.client}{amounts} {euros(running_total)}"
 }
 
-// Returns the office's drafts that should get a number, and what should become of each.
-fn expected_documents(all: [Sample], office: Office) -> List<Text> {
-  var documents = List<Text>()
-  for id in InvoiceId.all {
-    invoice = all.first_where(one => one.is_about(office, id) and one.kind is not :credit_note)
-      else continue
-    if invoice.kind is :refused_invoice {
-      documents.push(
-        "invoice {id.name}: the register refused it: it doesn't know the client Nobody"
-      )
+fn amount_cells(net: Int, vat: Int) -> Text { "{euros(net)} {euros(vat)} {euros(net + vat)}" }
+
+// The journal has to have the model's documents, under the numbers that the user was told, in
+// order.
+fn check_journal(model: Model, told: [Text]) {
+  var unseen = copy model.numbered, series = "", count = 0, net = 0, vat = 0, last_date = ""
+  for line in run_command("journal books").stdout.lines() {
+    row = line.words().list().join(" ")
+    if row.is_empty() or row.starts_with("Number") { continue }
+    if row.strip_prefix("Series ") is some(heading) {
+      (series, count, net, vat, last_date) = (Text(heading.cut(',').0), 0, 0, 0, "")
       continue
     }
 
-    documents.push("invoice {id.name}, {euros(with_vat(invoice.cents))} EUR")
-    var left: Int = invoice.cents
-    for at, note in all {
-      if note.is_about(office, id) and note.kind is :credit_note and note.cents <= left {
-        documents.push(
-          "credit note {at}, {euros(with_vat(left) - with_vat(left - note.cents))} EUR"
-        )
-        left -= note.cents
-      }
+    if row.starts_with("Total") {
+      expect row == "Total {amount_cells(net, vat)}"
+      continue
     }
+
+    at = unseen.find_where(one => one.series() == series and row.contains(" {one.sample.title()} "))
+      else panic("the model has no document for {row}")
+    one = unseen.remove(at)
+    count += 1
+    if not one.is_cancelled { (net, vat) = (net + one.net, vat + one.vat) }
+
+    number = "{series}-{count.zero_pad(5)}"
+    expect "{row} ".starts_with("{number} {expected_cells(one, net + vat)} ")
+    expect row.contains("CANCELLED") == one.is_cancelled and one.date >= last_date
+    expect told
+      .filter(message => message.contains(" {series}-"))[count - 1]
+      .contains("{number}, {one.sample.title()}")
+    last_date = one.date
   }
 
-  documents.sorted()
+  expect unseen.is_empty()
 }
 
-test "batches and silences change nothing but the order of the numbers" (
-  all: Samples,
-  batch: SmallBatch,
-  seed: u8,
-) with scenarios {
-  var input = ""
-  for at, sample in all { input.add(sample.line(at)) }
-
+test "batches and silences change nothing but the order of the numbers" (runs: Runs, seed: u8)
+    with scenarios {
+  set_time_limit(120s)
   scenarios.run(main.main, autostart: false, () => {
-    options = "--batch {batch} --seed {seed} --silence 40 --tries 100 --refuse Nobody"
-    lines =
-      run_command("issue books {options}", input: input).stdout.lines().map(line => Text(line))
-    expect lines.size == all.size
+    var model = Model {}, drafts = List<Sample>(), told = List<Text>()
+    for index, run in runs {
+      if not run.is_resent { drafts.clear() }
+      for at, choice in run.choices { drafts.push(choice.sample("n{index}-{at}")) }
 
-    for office in Office.all {
-      var documents = List<Text>()
-      for line in lines {
-        (start, some(document)) = line.cut_text(", ") else continue
-        ["issued" | "cancelled", number] = start.words().list() else continue
-        if not number.starts_with(office.code()) { continue }
-        documents.push(document)
-        expect number == "{office.code()}-2027-{documents.size.zero_pad(5)}"
-      }
-
-      expect documents.sorted() == expected_documents(all, office)
+      refused: List<Text> = if run.refuses_mari { ["Nobody", "Mari"] } else { ["Nobody"] }
+      options =
+        "--today {run.day.date} --batch {run.batch.size} --refuse {refused.join(" --refuse ")}"
+      ran = run_command(
+        "issue books {options} --seed {seed} --silence 40 --tries 100",
+        input: drafts.map(draft => draft.line()).join(""),
+      )
+      messages = ran.stdout.lines().map(line => Text(line))
+      expect verdicts_in(messages) == model.run(drafts, Conditions { today: run.day.date, refused })
+      told.append(messages.filter(message => not message.contains(" line ")))
     }
+
+    check_journal(model, told)
   })
 }

@@ -1,0 +1,136 @@
+// A plain model of the rules. It takes one draft at a time, and uses none of the program's code.
+import ./samples { credit_line, invoice_line }
+
+pub data Sample { office: Text = "TLN", id: Text, cents: Int, kind: Kind }
+pub type Kind = invoice(client: Text, service_date: Text) | credit_note(invoice: Text)
+
+pub fn Sample.line(self) -> Text {
+  match @kind {
+    :invoice(client, service_date) =>
+      invoice_line(@id, euros(@cents), @office, client).replace("2026-12-30", service_date)
+    :credit_note(invoice) => credit_line(@id, invoice, euros(@cents), @office)
+  }
+}
+
+pub fn Sample.title(self) -> Text {
+  if @kind is :credit_note(_) { "credit note {@id}" } else { "invoice {@id}" }
+}
+
+// A credit note's amounts are negative.
+pub data Numbered {
+  sample: Sample,
+  date: Text,
+  client: Text,
+  percent: Int,
+  net: Int,
+  vat: Int,
+  is_cancelled: Bool = false,
+}
+
+pub fn Numbered.series(self) -> Text { "{@sample.office}-{@date[..4]}" }
+
+pub fn euros(cents: Int) -> Text {
+  "{if cents < 0 { "-" } else { "" }}{cents.abs() / 100}.{(cents.abs() % 100).zero_pad(2)}"
+}
+
+fn vat_on(cents: Int, percent: Int) -> Int { (cents * percent + 50) / 100 }
+
+// The date of a run, and the clients and ids that the register refuses in it.
+pub data Conditions { today: Text, refused: List<Text> }
+
+pub data Model { numbered: List<Numbered> = [] }
+
+// Returns what becomes of each draft, as `verdicts_in` words it.
+pub fn Model.run(edit self, drafts: [Sample], conditions: Conditions) -> List<Text> {
+  var verdicts = List<Text>(), waiting = List<Int>()
+  for arrived in 0..drafts.size {
+    waiting.push(arrived)
+    while waiting.find_where(at => not @lacks_invoice(drafts[at])) is some(turn) {
+      at = waiting.remove(turn)
+      verdicts.push(@take_in(drafts[at], at + 1, conditions))
+    }
+  }
+
+  (verdicts + waiting.map(at => "rejected line {at + 1}")).sorted()
+}
+
+fn Model.find(self, office: Str, id: Str) -> Numbered? {
+  @numbered.first_where(one => one.sample.office == office and one.sample.id == id)
+}
+
+fn Model.lacks_invoice(self, sample: Sample) -> Bool {
+  sample.kind is :credit_note(invoice) and @find(sample.office, invoice) is none
+}
+
+fn Model.take_in(edit self, sample: Sample, line: Int, conditions: Conditions) -> Text {
+  if @find(sample.office, sample.id) is some(earlier) {
+    return if earlier.sample == sample { "skipped line {line}" } else { "rejected line {line}" }
+  }
+
+  document = @document_for(sample, conditions.today) else return "rejected line {line}"
+  is_cancelled = conditions.refused.has(document.client) or conditions.refused.has(sample.id)
+  @numbered.push(Numbered { ..document, is_cancelled })
+  if is_cancelled {
+    return "cancelled {document.series()}, {sample.title()}: "
+      + "the register refused it: it doesn't know the client {document.client}"
+  }
+
+  "issued {document.series()}, {sample.title()}, {euros((document.net + document.vat).abs())} EUR"
+}
+
+// Returns none if the draft fails its checks.
+fn Model.document_for(self, sample: Sample, today: Str) -> Numbered? {
+  if sample.cents == 0 { return none }
+  match sample.kind {
+    :invoice(client, service_date) => {
+      date = @date_from(sample.office, today)
+      if service_date > date { return none }
+      percent = if service_date < "2025-07-01" { 22 } else { 24 }
+      Numbered {
+        sample,
+        date,
+        client,
+        percent,
+        net: sample.cents,
+        vat: vat_on(sample.cents, percent),
+      }
+    }
+    :credit_note(id) => {
+      invoice = try @find(sample.office, id)
+      left = invoice.net + @numbered.sum(one => {
+        is_on_it = one.sample.office == sample.office and one.sample.kind == sample.kind
+        if is_on_it and not one.is_cancelled { one.net } else { 0 }
+      })
+
+      if invoice.sample.kind is :credit_note(_) or invoice.is_cancelled or sample.cents > left {
+        return none
+      }
+
+      Numbered {
+        ..invoice,
+        sample,
+        date: @date_from(sample.office, if today < invoice.date { invoice.date } else { today }),
+        net: -sample.cents,
+        vat: vat_on(left - sample.cents, invoice.percent) - vat_on(left, invoice.percent),
+      }
+    }
+  }
+}
+
+// Returns the day, or the latest date in its series if that's later.
+fn Model.date_from(self, office: Str, day: Str) -> Text {
+  series = @numbered.filter(one => one.series() == "{office}-{day[..4]}")
+  (series.map(one => one.date) + [Text(day)]).sorted()[series.size]
+}
+
+// Returns the program's messages, in sorted order. It leaves out each number's place in its series
+// and each reason for turning a line down, since those may depend on the batches.
+pub fn verdicts_in(messages: [Text]) -> List<Text> {
+  messages
+    .map(message => {
+      if message.cut(':').0.contains(" line ") { return Text(message.cut(':').0) }
+      (start, rest) = message.cut(',')
+      "{start.cut_last('-').0},{rest else ""}"
+    })
+    .sorted()
+}
