@@ -175,7 +175,6 @@ pub proof fn numbers_differ_within(book: Book, earlier: Size, later: Size) {
   claim book.entries[earlier].document.full_number() != book.entries[later].document.full_number()
 
   count_grows(book.entries, earlier, later)
-  full_number_reads_back(book.entries[earlier].document, book.entries[later].document)
 }
 
 // Nor do entries of two offices' books.

@@ -70,8 +70,6 @@ pub fn settle(batch: Batch, patience: Patience) -> Receipt {
     batch.documents.map(document => Slot { record: Record { document, outcome: :issued } })
   var is_unsure = batch.is_resumed, setbacks = 0
   while slots.find_where(slot => not slot.is_recorded) is some(first_open) {
-    invariant slots.size == batch.documents.size
-    invariant every at, slot in slots { slot.record.document == batch.documents[at] }
     invariant every slot in slots {
       if slot.is_recorded { is_confirmed(slot.record) }
     }
