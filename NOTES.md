@@ -4,6 +4,7 @@
 - **Who dates a document?** The spec doesn't say. A draft gives only the date of the service, and the document is dated when it's numbered, by the calendar in Estonia. So nothing can be backdated, and an act of 30 December that's invoiced on 2 January goes in the new year's series.
 - **When is a number cancelled?** Only when the register refuses its document. Silence never cancels one, since the register may have recorded it. To undo an issued invoice, send a credit note.
 - **Do credit notes have a series of their own?** No. The spec gives one for each office and year, so they share it with the invoices.
+- **Does a credit note hold its id before its invoice has come?** No, since that invoice may never come. It counts as arriving just after its invoice, so a draft in between can take the id.
 - **Which offices exist?** There's no list, so any well-formed office code opens a series, even a mistyped one.
 - **How is a fee worked out?** The draft gives its prices, and the worker adds them up and adds VAT. It doesn't know the tariffs of the Notary Fees Act, or fees that are free of VAT.
 
@@ -21,7 +22,7 @@
 - VAT is Estonia's standard rate on the service date: 18%, 20% from July 2009, 22% from 2024, and 24% from July 2025. It's worked out on the invoice's sum, and half a cent rounds up.
 - A draft is rejected if it has an unknown or missing field, blank text, control characters, a negative price, a fraction of a cent, a sum of zero or of more than 10^15 euros, or a service date after the document's date. Blank lines are skipped.
 - A rejected draft can be corrected and sent again with the same id. A cancelled one needs a new id. A different draft with an id that has a number is rejected.
-- Of two different drafts with one id, the earlier one that passes its checks gets it, at any batch size. A credit note that comes before its invoice counts as arriving just after it, so a draft in between can take its id.
+- Of two different drafts with one id, the earlier one that passes its checks gets it, at any batch size.
 - An office's drafts are numbered in the order they arrive, except for credit notes that have to wait. Those on one invoice keep their order, so the earlier ones are the ones that fit.
 - A credit note is rejected if its invoice was cancelled, or if the input ends and its office has no such invoice. Until the input ends, it waits.
 - If one office's batch can't be settled, the whole run stops, since all offices share the register.

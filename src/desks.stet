@@ -216,6 +216,9 @@ fn Desk.wake(edit self, records: [Record]) {
 }
 
 fn notice_of(record: Record) -> Notice {
+  claim if record.outcome is :cancelled(reason) { result == :cancelled(record.document, reason) }
+  claim (result == :issued(record.document)) == (record.outcome is :issued)
+
   match record.outcome {
     :issued => :issued(record.document)
     :cancelled(reason) => :cancelled(record.document, reason)
