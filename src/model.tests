@@ -1,5 +1,6 @@
 // Compares the program with the plain model.
-import server/scenarios { run_command }
+import server/scenarios { CommandResult, run_command }
+import ./backups { Kept, back_up }
 import ./main
 import ./plain_model { Conditions, Model, Numbered, Sample, euros, verdicts_in }
 
@@ -92,27 +93,79 @@ fn check_journal(model: Model, told: [Text]) {
   expect unseen.is_empty()
 }
 
+// What the runs so far were given and have said, and what the model made of them.
+data History {
+  model: Model = Model {},
+  drafts: List<Sample> = [],
+  told: List<Text> = [],
+  runs: Size = 0,
+}
+
+fn Run.refused(self) -> List<Text> {
+  if @refuses_mari { ["Nobody", "Mari"] } else { ["Nobody"] }
+}
+
+fn History.drafts_for(self, run: Run) -> List<Sample> {
+  var drafts = if run.is_resent { copy @drafts } else { List<Sample>() }
+  for at, choice in run.choices { drafts.push(choice.sample("n{@runs}-{at}")) }
+  drafts
+}
+
+fn issue(run: Run, drafts: [Sample], seed: u8) -> CommandResult {
+  options =
+    "--today {run.day.date} --batch {run.batch.size} --refuse {run.refused().join(" --refuse ")}"
+  run_command(
+    "issue books {options} --seed {seed} --silence 40 --tries 100",
+    input: drafts.map(draft => draft.line()).join(""),
+  )
+}
+
+// Runs the command, which has to treat each draft as the model does.
+fn History.check_run(edit self, run: Run, seed: u8) {
+  @drafts = @drafts_for(run)
+  @runs += 1
+  messages = issue(run, @drafts, seed).stdout.lines().map(line => Text(line))
+  conditions = Conditions { today: run.day.date, refused: run.refused() }
+  expect verdicts_in(messages) == @model.run(@drafts, conditions)
+  @told.append(messages.filter(message => not message.contains(" line ")))
+}
+
 test "batches and silences change nothing but the order of the numbers" (runs: Runs, seed: u8)
     with scenarios {
   set_time_limit(120s)
   scenarios.run(main.main, autostart: false, () => {
-    var model = Model {}, drafts = List<Sample>(), told = List<Text>()
-    for index, run in runs {
-      if not run.is_resent { drafts.clear() }
-      for at, choice in run.choices { drafts.push(choice.sample("n{index}-{at}")) }
+    var history = History {}
+    for run in runs { history.check_run(run, seed) }
+    check_journal(history.model, history.told)
+  })
+}
 
-      refused: List<Text> = if run.refuses_mari { ["Nobody", "Mari"] } else { ["Nobody"] }
-      options =
-        "--today {run.day.date} --batch {run.batch.size} --refuse {refused.join(" --refuse ")}"
-      ran = run_command(
-        "issue books {options} --seed {seed} --silence 40 --tries 100",
-        input: drafts.map(draft => draft.line()).join(""),
-      )
-      messages = ran.stdout.lines().map(line => Text(line))
-      expect verdicts_in(messages) == model.run(drafts, Conditions { today: run.day.date, refused })
-      told.append(messages.filter(message => not message.contains(" line ")))
+type FewRuns = List<Run> where it.size <= 2
+
+test "a restored journal or register is used only if it lacks no number, and does no harm otherwise" (
+  kept: Kept,
+  before_backup: FewRuns,
+  after_backup: FewRuns,
+  next: Run,
+  seed: u8,
+) with scenarios {
+  set_time_limit(120s)
+  scenarios.run(main.main, autostart: false, () => {
+    var history = History {}
+    for run in before_backup { history.check_run(run, seed) }
+    backup = back_up(kept)
+    numbers_in_backup = history.model.numbered.size
+    for run in after_backup { history.check_run(run, seed) }
+    current = back_up(kept)
+
+    backup.restore()
+    if numbers_in_backup < history.model.numbered.size {
+      stopped = issue(next, history.drafts_for(next), seed)
+      expect stopped.stdout == "" and stopped.exit_code == 3
+      current.restore()
     }
 
-    check_journal(model, told)
+    history.check_run(next, seed)
+    check_journal(history.model, history.told)
   })
 }
