@@ -1,6 +1,8 @@
 # Notes
 
 ## Open questions
+- **Can the real register give each series' last record?** The worker assumes so, and asks at the start of each run. Asking only by number can't find an office or a year that an old journal has never heard of.
+- **What if the current journal is gone for good?** The worker stays stopped, for all offices. It could rebuild the journal from the register, but would then trust the register's copy of each document.
 - **Who dates a document?** The spec doesn't say. A draft gives only the date of the service, and the document is dated when it's numbered, by the calendar in Estonia. So nothing can be backdated, and an act of 30 December that's invoiced on 2 January goes in the new year's series.
 - **When is a number cancelled?** Only when the register refuses its document. Silence never cancels one, since the register may have recorded it. To undo an issued invoice, send a credit note.
 - **Do credit notes have a series of their own?** No. The spec gives one for each office and year, so they share it with the invoices.
@@ -26,4 +28,4 @@
 - An office's drafts are numbered in the order they arrive, except for credit notes that have to wait. Those on one invoice keep their order, so the earlier ones are the ones that fit.
 - A credit note is rejected if its invoice was cancelled, or if the input ends and its office has no such invoice. Until the input ends, it waits.
 - If one office's batch can't be settled, the whole run stops, since all offices share the register.
-- A journal that's older than the register is noticed only when it submits a different document under a number that the register has. The worker then stops, until the current journal is put back. A register that has lost records isn't noticed.
+- A run numbers and rejects nothing until the register has said where each series ends. If the journal lacks one of those documents, or the register ends before a settled number, the run stops until the current copy is put back. `journal` doesn't ask the register, and prints an old copy as it is.

@@ -18,6 +18,11 @@ pub FakeRegister is Register {
       })
     })
   }
+
+  fn last_records(self) -> Register.last_records {
+    by_series = @records.values().group_by(record => record.document.series())
+    :ok(by_series.filter_map((_, records) => records.max_by(record => record.document.number)))
+  }
 }
 
 fn accept(edit records: Map<Text, Record>, record: Record) -> Answer {

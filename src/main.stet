@@ -6,7 +6,7 @@ import cli
 import error
 import io
 import time
-import ./desks { BatchSize, Desks }
+import ./desks { BatchSize }
 import ./journal
 import ./register { Patience, Register, Tries }
 import ./report
@@ -73,7 +73,7 @@ fn issue(options: Issue) -> Exit {
   var exit = Exit.done
   with Clerk = simulated_register.open(folder, behavior) {
     with Register = Connection { delay: options.delay } {
-      worker.run(saved, Desks(books), options.drafts?.path(), settings, notices => {
+      worker.run(saved, books, options.drafts?.path(), settings, notices => {
         if notices.any(notice => notice.needs_attention()) { exit = :needs_attention }
         io.write_stdout(notices.map(notice => "{notice.message()}\n").join(""))
       })

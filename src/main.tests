@@ -48,13 +48,25 @@ test "a rejection or a cancellation exits with 1, even when it's repeated" with 
 test "a register that stays silent exits with 3, and the next run settles its numbers"
     with scenarios {
   with_tool(() => {
-    silent = run_command("issue books --silence 100 --tries 2", input: invoice_line("a"))
+    // With this seed, it answers only the opening question.
+    silent = run_command("issue books --silence 50 --seed 2 --tries 2", input: invoice_line("a"))
     expect silent.exit_code == 3 and silent.stdout == ""
     expect silent.stderr.ends_with(
       "docnum: the register hasn't confirmed TLN-2027-00001; run again with the same drafts\n"
     )
     expect run_command("issue books")
       == CommandResult { stdout: "issued TLN-2027-00001, invoice a, 124.00 EUR\n" }
+  })
+}
+
+test "a register that's silent from the start exits with 3, and no number is used" with scenarios {
+  with_tool(() => {
+    silent = run_command("issue books --silence 100 --tries 2", input: invoice_line("a"))
+    expect silent.exit_code == 3 and silent.stdout == ""
+    expect silent.stderr.ends_with(
+      "docnum: the register doesn't answer; run again with the same drafts\n"
+    )
+    expect run_command("journal books") == CommandResult {}
   })
 }
 
@@ -145,7 +157,7 @@ test "a journal that's older than the register stops the worker" with scenarios 
 
     stale = run_command("issue books", input: invoice_line("b") + invoice_line("a"))
     expect stale.exit_code == 3 and stale.stdout == ""
-    expect stale.stderr.contains("the register has a different document under TLN-2027-00001")
+    expect stale.stderr.contains("the journal lacks the register's TLN-2027-00001")
   })
 }
 

@@ -13,6 +13,9 @@ pub type Answer = holds(Record) | holds_nothing | refused(reason: Text)
 // there, so a request that arrives twice, or after we've given up on it, can't change anything.
 pub port Register {
   call(request: Request) within forever -> answered(List<Answer>) | broken(Text)
+
+  // Gives the record with the highest number in each series.
+  last_records() within forever -> List<Record>
 }
 
 pub type Tries = Int where it >= 1
@@ -20,14 +23,26 @@ pub type Tries = Int where it >= 1
 // How long to wait for an answer, and how many calls in a row may get nowhere.
 pub data Patience { timeout: Duration, tries: Tries }
 
-// After any of these, the batch's numbers are still pending.
-pub type Failure = gave_up(number: Text) | conflict(number: Text) | broken(Text) | interrupted
+// After any of these, the numbers that were pending still are.
+pub type Failure =
+  | out_of_reach
+  | gave_up(number: Text)
+  | conflict(number: Text)
+  | not_in_journal(number: Text)
+  | not_in_register(number: Text)
+  | broken(Text)
+  | interrupted
 
 pub fn Failure.message(self) -> Text {
   match self {
+    :out_of_reach => "the register doesn't answer; run again with the same drafts"
     :gave_up(number) => "the register hasn't confirmed {number}; run again with the same drafts"
     :conflict(number) =>
       "the register has a different document under {number}; is the journal an old copy?"
+    :not_in_journal(number) =>
+      "the journal lacks the register's {number}; is the journal an old copy?"
+    :not_in_register(number) =>
+      "the register lacks the journal's {number}; is the register an old copy?"
     :broken(why) => "the register has failed: {why}"
     :interrupted => "a call to the register was interrupted"
   }

@@ -26,7 +26,7 @@ pub unique type Archive {
   late_records: List<Record> = [],  // They arrive just after the next question has been answered.
 }
 
-pub shared port Clerk = Archive { respond }
+pub shared port Clerk = Archive { respond, last_records }
 
 // Passes each call on to the Clerk, after a delay. A silence lasts until the caller gives up.
 pub data Connection { delay: Duration }
@@ -36,6 +36,14 @@ pub Connection is Register {
     if tasks.sleep(@delay) is not :woke { return :timed_out }
     reply = Clerk.respond(request) catch e { return :broken(e.operator_message()) }
     if reply is some(answers) { return :answered(answers) }
+
+    _ = tasks.sleep(forever)
+    :timed_out
+  }
+
+  fn last_records(self) -> Register.last_records {
+    if tasks.sleep(@delay) is not :woke { return :timed_out }
+    if Clerk.last_records() is some(records) { return :ok(records) }
 
     _ = tasks.sleep(forever)
     :timed_out
@@ -55,7 +63,7 @@ pub fn open(folder: Path, take behavior: Behavior) -> Archive {
 
 // Returns none for silence.
 fn Archive.respond(edit self, request: Request) -> List<Answer>? fails error.Error {
-  is_silent = @rng.below(100) < @behavior.silence_percent
+  is_silent = @stays_silent()
   match request {
     :submit(records) if is_silent => {
       @mishandle(records)
@@ -70,6 +78,23 @@ fn Archive.respond(edit self, request: Request) -> List<Answer>? fails error.Err
     }
   }
 }
+
+// Returns none for silence.
+fn Archive.last_records(edit self) -> List<Record>? {
+  if @stays_silent() { return none }
+
+  var lasts = Map<(Text, Int), Record>()
+  for _, record in @records {
+    series = record.document.series()
+    if (lasts.get(series)?.document.number else 0) < record.document.number {
+      lasts[series] = record
+    }
+  }
+
+  lasts.values()
+}
+
+fn Archive.stays_silent(edit self) -> Bool { @rng.below(100) < @behavior.silence_percent }
 
 fn Archive.mishandle(edit self, records: [Record]) {
   match Mishap.all[@rng.below(Mishap.all.size)] {

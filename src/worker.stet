@@ -5,7 +5,8 @@ import queue { Queue }
 import tasks
 import time
 import zone
-import ./book
+import ./agreement
+import ./book { Book }
 import ./desks { BatchSize, Desks }
 import ./intake { Intake }
 import ./journal { Event, Journal }
@@ -41,14 +42,24 @@ type Coordinator {
 // pending numbers, which the next run settles. `tell` hears only of what has been saved.
 pub fn run<E>(
   take journal: Journal,
-  take desks: Desks,
+  take books: Map<Text, Book>,
   drafts: Path?,
   settings: Settings,
   tell: fn([Notice]) fails E,
 ) {
+  proved require book.are_filed_by_office(books)
+
+  // Nothing is numbered or sent unless the books agree with the register.
+  claim before Desks.new(used) {
+    any agreement.check_with_register(checked, _) returned _ { identical(checked, used) }
+  }
+
   // A number is given out only for a batch, and settled only by a receipt from the register.
-  claim never uses book.Book.add except [Desks.next_batch, tell]
-  claim never uses book.Book.settle except [Coordinator.enter, tell]
+  claim never uses Book.add except [Desks.next_batch, tell]
+  claim never uses Book.settle except [Coordinator.enter, tell]
+
+  agreement.check_with_register(books, settings.patience)
+  desks = Desks(books)
 
   Queue<News>.new(inbox_size).with_handle(inbox => {
     Queue<Batch>.new(settings.connections).with_handle(outbox => {

@@ -18,7 +18,7 @@ fn write_drafts(lines: [Text]) { io.save("drafts", lines.join("")) }
 fn work(connections: Connections = 2) -> List<Text> {
   (saved, books) = journal.open("books")
   var told = List<Text>()
-  run(saved, Desks(books), "drafts", Settings { ..settings, connections }, news => {
+  run(saved, books, "drafts", Settings { ..settings, connections }, news => {
     told.append(news.map(notice => notice.message()))
   })
 
