@@ -40,3 +40,17 @@ test "a total can be larger than 64 bits" {
 
   expect render(Map.of_pairs([("TLN", tallinn)])).ends_with(" 124000000000000000.00\n")
 }
+
+test "one very long client doesn't pad every row of its series" {
+  var tallinn = Book.new("TLN")
+  client = "x".repeat(100_000)
+  tallinn.record(
+    samples.prepared(samples.invoice_line("long", client: client)),
+    "2027-01-08",
+    :issued,
+  )
+  for n in 0..100 { tallinn.record(invoice("{n}"), "2027-01-08", :issued) }
+
+  printed = render(Map.of_pairs([("TLN", tallinn)]))
+  expect printed.size < 150_000 and printed.contains(client)
+}
