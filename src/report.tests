@@ -54,3 +54,37 @@ test "one very long client doesn't pad every row of its series" {
   printed = render(Map.of_pairs([("TLN", tallinn)]))
   expect printed.size < 150_000 and printed.contains(client)
 }
+
+// Each text that a draft or the register can put in the journal.
+type Field = id | client | credit_id | reason | refusal
+type Copies = Int where 1 <= it <= 2000
+
+fn journal_with(field: Field, text: Str) -> Text {
+  line = samples.invoice_line(
+    if field is :id { text } else { "a" },
+    client: if field is :client { text } else { "Mari" },
+  )
+  odd = samples.prepared(line)
+  note = samples.credit_line(if field is :credit_id { text } else { "x" }, odd.draft.id(), "1")
+    .replace("Overcharged", if field is :reason { text } else { "Overcharged" })
+
+  var tallinn = Book.new("TLN")
+  tallinn.record(odd, "2027-01-08", :issued)
+  tallinn.record(samples.prepared(note), "2027-01-08", :issued)
+  tallinn.record(
+    invoice("b"),
+    "2027-01-08",
+    :cancelled(if field is :refusal { text } else { "no" }),
+  )
+  tallinn.record(invoice("plain"), "2027-01-08", :issued)
+  render(Map.of_pairs([("TLN", tallinn)]))
+}
+
+test "text of any length is printed in full, and other rows stay short" (copies: Copies) {
+  text = each("w", "Õ", "界", "two words").repeat(copies)
+  printed = journal_with(each(Field.all), text)
+  expect printed.contains(text) and printed.lines().size == 7
+  for row in printed.lines() {
+    if not row.contains(text) { expect row.char_count() <= 250 }
+  }
+}
