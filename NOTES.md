@@ -27,5 +27,6 @@
 - Of two different drafts with one id, the earlier one that passes its checks gets it, at any batch size.
 - An office's drafts are numbered in the order they arrive, except for credit notes that have to wait. Those on one invoice keep their order, so the earlier ones are the ones that fit.
 - A credit note is rejected if its invoice was cancelled, or if the input ends and its office has no such invoice. Until the input ends, it waits.
+- In the printed journal, a document's title or client that's wider than 80 columns is cut short, and given in full in the row's note.
 - If one office's batch can't be settled, the whole run stops, since all offices share the register.
 - A run numbers and rejects nothing until the register has said where each series ends. If the journal lacks one of those documents, or the register ends before a settled number, the run stops until the current copy is put back. `journal` doesn't ask the register, and prints an old copy as it is.

@@ -12,6 +12,10 @@ const headings: List<Text> = [
 
 const alignments: List<unicode.Align> = [:left, :left, :left, :left, :right, :right, :right, :right]
 
+// Every row is padded to a column's widest cell, so longer text is cut short there, and given in
+// full in the note.
+const max_cell_width = 80
+
 // In cents: the invoices that have been issued, less the credit notes.
 spec fn billed(entries: [Entry], part: fn(Amounts) -> Int) -> Int {
   entries.sum(entry => match (entry.outcome, entry.document.draft) {
@@ -89,7 +93,7 @@ fn series_rows(entries: [Entry], office_book: Book) -> List<List<Text>> {
     document = entry.document
     amounts = if entry.outcome is some(:issued) { change.cells() } else { ["", "", ""] }
     rows.push(
-      [document.full_number(), "{document.date}", document.draft.title(), document.client]
+      [document.full_number(), "{document.date}", fit(document.draft.title()), fit(document.client)]
         + amounts
         + [euros(running.net + running.vat), note_on(entry, office_book)]
     )
@@ -111,7 +115,18 @@ fn change_from(entry: Entry) -> Totals {
   Totals { net: sign * amounts.net.units, vat: sign * amounts.vat.units }
 }
 
+fn fit(text: Str) -> Text { unicode.truncate(text, max_cell_width) }
+
 fn note_on(entry: Entry, office_book: Book) -> Text {
+  var parts: List<Text> = [explanation_of(entry, office_book)]
+  for text in [entry.document.draft.title(), entry.document.client] {
+    if fit(text) != text { parts.push("in full: {text}") }
+  }
+
+  parts.filter(part => not part.is_empty()).join("; ")
+}
+
+fn explanation_of(entry: Entry, office_book: Book) -> Text {
   match (entry.outcome, entry.document.draft) {
     (none, _) => "PENDING: the register hasn't confirmed it"
     (some(:cancelled(reason)), _) => "CANCELLED: {reason}"

@@ -52,7 +52,8 @@ test "one very long client doesn't pad every row of its series" {
   for n in 0..100 { tallinn.record(invoice("{n}"), "2027-01-08", :issued) }
 
   printed = render(Map.of_pairs([("TLN", tallinn)]))
-  expect printed.size < 150_000 and printed.contains(client)
+  expect printed.size < 150_000
+  expect printed.contains("  {client[..79]}…  ") and printed.contains("  in full: {client}\n")
 }
 
 // Each text that a draft or the register can put in the journal.
