@@ -34,3 +34,7 @@ test "a draft for nothing is refused" {
     credit_line.replace(`{"description":"Copy","price":3.19}`, "")
   ) fails Problem.no_amount
 }
+
+test "a client that's only a zero-width space is blank" {
+  expect problem_after("Jüri Õun", `\u200b`) == `"client": must not be blank`
+}
