@@ -38,3 +38,33 @@ test "a draft for nothing is refused" {
 test "a client that's only a zero-width space is blank" {
   expect problem_after("Jüri Õun", `\u200b`) == `"client": must not be blank`
 }
+
+table Invisible    | text: Str {
+  space            | " "
+  no_break_space   | "\u{a0}"
+  wide_space       | "\u{3000}"
+  soft_hyphen      | "\u{ad}"
+  zero_width_space | "\u{200b}"
+  joiner           | "\u{200d}"
+  word_joiner      | "\u{2060}"
+  byte_order_mark  | "\u{feff}"
+  hangul_filler    | "\u{3164}"
+  selector         | "\u{fe0f}"
+}
+
+test "each text that a draft supplies needs something visible, and may have anything around it" (
+  padding: List<Invisible>,
+) {
+  (line, was): (Str, Str) = each(
+    (invoice_line, `"a"`),
+    (invoice_line, `"Jüri Õun"`),
+    (invoice_line, `"Deed"`),
+    (invoice_line, `"Copy"`),
+    (credit_line, `"b"`),
+    (credit_line, `"One copy too many"`),
+    (credit_line, `"Copy"`),
+  )
+  blank = padding.map(one => one.text).join("")
+  expect prepare(line.replace(was, "\"{blank}\"")) fails _
+  expect prepare(line.replace(was, "\"{blank}Õ{blank}\"")).net == prepare(line).net
+}
