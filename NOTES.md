@@ -22,7 +22,7 @@
 - If the clock goes back, a series keeps its last date until the clock catches up. A clock or a `--today` that's too far ahead therefore dates the rest of that year's series, but no other year's.
 - A credit note goes in the series of the year in which it's issued, at its invoice's rate of VAT. Its VAT is whatever leaves the right VAT on the rest of the invoice, so crediting all of it gives back exactly what was charged. So a batch has at most one credit note on each invoice whose VAT has to be rounded, and the next waits to see if it's cancelled.
 - VAT is Estonia's standard rate on the service date: 18%, 20% from July 2009, 22% from 2024, and 24% from July 2025. It's worked out on the invoice's sum, and half a cent rounds up.
-- A draft is rejected if it has an unknown or missing field, blank text, control characters, a negative price, a fraction of a cent, a sum of zero or of more than 10^15 euros, or a service date after the document's date. Blank lines are skipped.
+- A draft is rejected if it has an unknown or missing field, text with nothing visible in it, control characters, a negative price, a fraction of a cent, a sum of zero or of more than 10^15 euros, or a service date after the document's date. Blank lines are skipped.
 - A rejected draft can be corrected and sent again with the same id. A cancelled one needs a new id. A different draft with an id that has a number is rejected.
 - Of two different drafts with one id, the earlier one that passes its checks gets it, at any batch size.
 - An office's drafts are numbered in the order they arrive, except for credit notes that have to wait. Those on one invoice keep their order, so the earlier ones are the ones that fit.

@@ -34,11 +34,12 @@ pub Draft is Json { tag = :member("type") }
 pub type Prepared { pub readonly draft: Draft, pub readonly net: Amount }
   claim is_fee_for(@draft, @net)
 
-pub type Problem = unreadable(Text) | no_amount | too_large
+pub type Problem = unreadable(Text) | blank(field: Text) | no_amount | too_large
 
 pub fn Problem.message(self) -> Text {
   match self {
     :unreadable(why) => why
+    :blank(field) => "\"{field}\": must not be blank"
     :no_amount => "its items add up to nothing"
     :too_large => "its items add up to more than {money.max_amount}"
   }
@@ -117,6 +118,24 @@ fn calculate(take draft: Draft) -> Prepared {
   Prepared { draft, net }
 }
 
+// A Label may be all invisible characters, and saved journals may hold such ones, so that type
+// can't refuse them. A credit note's `invoice` is left out, so that those can still be credited.
+fn refuse_invisible_text(draft: Draft) {
+  match draft {
+    :invoice(invoice) => refuse_invisible("client", invoice.client)
+    :credit_note(note) => refuse_invisible("reason", note.reason)
+  }
+
+  refuse_invisible("id", draft.id())
+  for item in draft.items() { refuse_invisible("description", item.description) }
+}
+
+fn refuse_invisible(field: Str, text: Str) {
+  if text.chars.all(char => char.is_space() or unicode.is_default_ignorable(char)) {
+    fail Problem.blank(field)
+  }
+}
+
 // Unknown fields are refused, since a misspelled "quantity" would otherwise bill for just one.
 pub fn prepare(line: [u8]) -> Prepared {
   claim if succeeds {
@@ -128,5 +147,6 @@ pub fn prepare(line: [u8]) -> Prepared {
     fail Problem.unreadable("{e}".replace("line 1: ", ""))
   }
 
+  refuse_invisible_text(draft)
   calculate(draft)
 }
