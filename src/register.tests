@@ -97,3 +97,10 @@ test "a register that reports its own failure isn't tried again" {
   Register.call.answer_next(:broken("no room"))
   expect settle(batch_for(["Mari"]), patience) fails Failure.broken("no room")
 }
+
+test "a refused question doesn't cancel a number" {
+  Register.call.answer_next(:timed_out)
+  Register.call.answer_next(:answered([:refused("too busy")]))
+  expect settle(batch_for(["Mari"]), patience).outcomes() == [:issued]
+  expect requests() == ["submit [1]", "look up 1", "look up 1", "submit [1]"]
+}
