@@ -58,6 +58,15 @@ spec fn is_confirmed(record: Record) -> Bool {
   }
 }
 
+// The document has been submitted, and the register's answer to it was a refusal.
+spec fn was_refused(document: Document) -> Bool {
+  any Register.call(request) returned reply {
+    request is :submit(records) and reply is :answered(answers) and any at, record in records {
+      record.document == document and answers.get(at) is some(:refused(_))
+    }
+  }
+}
+
 // One number of a batch: what we want recorded under it, until we know what is.
 data Slot { record: Record, is_recorded: Bool = false }
 
@@ -68,6 +77,13 @@ pub fn settle(batch: Batch, patience: Patience) -> Receipt {
   claim before exchange(request, _) {
     request is :look_up(_)
       or if exchange called { last exchange returned some(_) } else { not batch.is_resumed }
+  }
+
+  // A cancellation is asked for only if the register has refused that very document.
+  claim before exchange(request, _) {
+    if request is :submit(records) {
+      every record in records { record.outcome is :issued or was_refused(record.document) }
+    }
   }
 
   claim never uses Register except [exchange]
