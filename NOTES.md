@@ -4,7 +4,7 @@
 - **Can the real register give each series' last record?** The worker assumes so, and asks at the start of each run. Asking only by number can't find an office or a year that an old journal has never heard of.
 - **What if the current journal is gone for good?** The worker stays stopped, for all offices. It could rebuild the journal from the register, but would then trust the register's copy of each document.
 - **Who dates a document?** The spec doesn't say. A draft gives only the date of the service, and the document is dated when it's numbered, by the calendar in Estonia. So nothing can be backdated, and an act of 30 December that's invoiced on 2 January goes in the new year's series.
-- **When is a number cancelled?** Only when the register refuses its document. Silence never cancels one, since the register may have recorded it. To undo an issued invoice, send a credit note.
+- **When is a number cancelled?** Only when the register refuses its document. Silence never cancels one, since the register may have recorded it, and a refused question counts as silence. To undo an issued invoice, send a credit note.
 - **Do credit notes have a series of their own?** No. The spec gives one for each office and year, so they share it with the invoices.
 - **Does a credit note hold its id before its invoice has come?** No, since that invoice may never come. It counts as arriving just after its invoice, so a draft in between can take the id.
 - **Which offices exist?** There's no list, so any well-formed office code opens a series, even a mistyped one.

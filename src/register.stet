@@ -102,17 +102,21 @@ pub fn settle(batch: Batch, patience: Patience) -> Receipt {
   var is_unsure = batch.is_resumed, setbacks = 0
   while slots.find_where(slot => not slot.is_recorded) is some(first_open) {
     invariant every slot in slots {
-      if slot.is_recorded { is_confirmed(slot.record) }
+      if slot.is_recorded {
+        is_confirmed(slot.record)
+      } else {
+        slot.record.outcome is :issued or was_refused(slot.record.document)
+      }
     }
 
     number = slots[first_open].record.document.full_number()
     if setbacks >= patience.tries { fail Failure.gave_up(number) }
 
-    open = slots.filter(slot => not slot.is_recorded).map(slot => slot.record)
+    open = List.filled_by(slots.size, at => at).filter(at => not slots[at].is_recorded)
     request: Request = if is_unsure {
-      :look_up(open.map(record => record.document.full_number()))
+      :look_up(open.map(at => slots[at].record.document.full_number()))
     } else {
-      :submit(open)
+      :submit(open.map(at => slots[at].record))
     }
 
     answers = exchange(request, patience.timeout) else {
@@ -123,28 +127,31 @@ pub fn settle(batch: Batch, patience: Patience) -> Receipt {
     }
 
     // A question that finds nothing is no progress, or lost submissions would be retried forever.
-    if take_in(edit slots, answers) { setbacks = 0 } else if not is_unsure { setbacks += 1 }
+    if take_in(edit slots, open, answers) { setbacks = 0 } else if not is_unsure { setbacks += 1 }
     is_unsure = false
   }
 
   Receipt { office: batch.office, records: slots.map(slot => slot.record) }
 }
 
-fn Request.size(self) -> Size {
+// A question that's refused is unanswered, since that says nothing about the document.
+fn Request.is_answered_by(self, answers: [Answer]) -> Bool {
   match self {
-    :submit(records) => records.size
-    :look_up(numbers) => numbers.size
+    :submit(records) => answers.size == records.size
+    :look_up(numbers) =>
+      answers.size == numbers.size and answers.all(answer => answer is not :refused(_))
   }
 }
 
 // Returns none if there's no telling what the register did.
 fn exchange(request: Request, timeout: Duration) -> List<Answer>? {
   claim if succeeds and result is some(answers) {
-    any Register.call(_) returned reply { reply == :answered(answers) }
+    request.is_answered_by(answers)
+      and any Register.call(sent) returned reply { sent == request and reply == :answered(answers) }
   }
 
   match tasks.limit_waits(timeout, () => Register.call(request)) {
-    :answered(answers) if answers.size == request.size() => answers
+    :answered(answers) if request.is_answered_by(answers) => answers
     :broken(why) => fail Failure.broken(why)
     :answered(_) | :timed_out | :canceled | :malformed => {
       if tasks.is_canceled() { fail Failure.interrupted }
@@ -153,28 +160,33 @@ fn exchange(request: Request, timeout: Duration) -> List<Answer>? {
   }
 }
 
-// Gives each open slot its answer, and returns whether any of them got further.
-fn take_in(edit slots: [Slot], answers: [Answer]) -> Bool {
+// Gives the slot at each open position its answer, and returns whether any of them got further.
+fn take_in(edit slots: [Slot], open: [Int], answers: [Answer]) -> Bool {
   claim every at, slot in slots {
     slot.record.document == (old slots)[at].record.document
       and (slot == (old slots)[at] or not slot.is_recorded or answers.has(:holds(slot.record)))
   }
 
-  var answered = 0, has_progress = false
-  for edit slot in slots {
-    if slot.is_recorded { continue }
-    if slot.take_answer(answers[answered]) { has_progress = true }
-    answered += 1
+  claim every at, slot in slots {
+    slot.is_recorded
+      or slot == (old slots)[at]
+      or any place, position in open { position == at and answers.get(place) is some(:refused(_)) }
+  }
+
+  var has_progress = false
+  for place, at in open {
+    if slots[at].take_answer(answers[place]) { has_progress = true }
   }
 
   has_progress
 }
 
 fn Slot.take_answer(edit self, answer: Answer) -> Bool {
+  require not @is_recorded
   claim @record.document == old @record.document
 
   // A number is settled only as the register has it.
-  claim if @is_recorded and not old @is_recorded { answer == :holds(@record) }
+  claim if @is_recorded { answer == :holds(@record) }
 
   match answer {
     :holds(held) => {
