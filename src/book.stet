@@ -261,6 +261,13 @@ pub fn Book.decide(self, prepared: Prepared, today: time.Date) -> Decision {
     }
   }
 
+  // A draft is skipped just when that very draft has a number, so a different one isn't lost
+  // quietly.
+  claim (result is :repeat(_)) == any entry in @entries { entry.document.draft == prepared.draft }
+  claim if result is :repeat(entry) {
+    @entries.has(entry) and entry.document.draft == prepared.draft
+  }
+
   // A good draft isn't turned away.
   claim if @find(prepared.draft.id()) is none {
     match prepared.draft {

@@ -63,7 +63,17 @@ pub fn Desks.reject(edit self, line: Int, reason: Str) { @notices.push(:rejected
 pub fn Desks.next_batch(edit self, today: time.Date, size: BatchSize) -> Batch? {
   claim never uses Book.add except [Desk.number_drafts]
 
+  // A batch is marked as resumed just when its office had pending numbers already.
+  claim if result is some(batch) {
+    (old @by_office).get(batch.office) is some(desk)
+      and batch.is_resumed == not desk.book.pending().is_empty()
+  }
+
   while @turns.pop_front() is some(office) {
+    invariant every code, now in @by_office {
+      (old @by_office).get(code) is some(was) and was.book.pending().size == now.book.pending().size
+    }
+
     edit desk = @by_office[office]
     is_resumed = not desk.book.pending().is_empty()
     if not is_resumed { desk.number_drafts(today, size, edit @notices) }

@@ -71,6 +71,11 @@ pub fn run<E>(
               and Journal.save.calls.size == Coordinator.number_batches.calls.size
           }
 
+          // What's saved has each new batch's documents.
+          claim before Journal.save(_, events) {
+            last Coordinator.number_batches returned batches and are_noted(batches, events)
+          }
+
           var coordinator = Coordinator { desks }
           loop {
             batches = coordinator.number_batches(settings)
@@ -124,8 +129,16 @@ fn Coordinator.enter(edit self, receipt: Receipt) {
   @batches_out -= 1
 }
 
+spec fn are_noted(batches: [Batch], events: [Event]) -> Bool {
+  every batch in batches {
+    batch.is_resumed or every document in batch.documents { events.has(:numbered(document)) }
+  }
+}
+
 // Numbers a batch for each connection that's free. They must be saved before they're sent.
 fn Coordinator.number_batches(edit self, settings: Settings) -> List<Batch> {
+  claim are_noted(result, @unsaved)
+
   today = settings.today else estonia.to_local(Clock.now()).date
   var batches = List<Batch>()
   while @batches_out < settings.connections
