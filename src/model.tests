@@ -111,11 +111,11 @@ fn History.drafts_for(self, run: Run) -> List<Sample> {
   drafts
 }
 
-fn issue(run: Run, drafts: [Sample], seed: u8) -> CommandResult {
+fn issue(run: Run, drafts: [Sample], seed: Int, tries: Int = 100) -> CommandResult {
   options =
     "--today {run.day.date} --batch {run.batch.size} --refuse {run.refused().join(" --refuse ")}"
   run_command(
-    "issue books {options} --seed {seed} --silence 40 --tries 100",
+    "issue books {options} --seed {seed} --silence 40 --tries {tries}",
     input: drafts.map(draft => draft.line()).join(""),
   )
 }
@@ -137,6 +137,28 @@ test "batches and silences change nothing but the order of the numbers" (runs: R
     var history = History {}
     for run in runs { history.check_run(run, seed) }
     check_journal(history.model, history.told)
+  })
+}
+
+test "a run that keeps being stopped and repeated ends with the same documents" (run: Run, seed: u8)
+    with scenarios {
+  set_time_limit(120s)
+  scenarios.run(main.main, autostart: false, () => {
+    drafts = History {}.drafts_for(run)
+    var told = List<Text>(), attempt = 0
+    loop {
+      attempt += 1
+      ran = issue(run, drafts, Int(seed) * 1000 + attempt, tries: 1)
+      told.append(
+        ran.stdout.lines().filter(line => not line.contains(" line ")).map(line => Text(line))
+      )
+      if ran.exit_code != 3 { break }
+      expect ran.stderr.ends_with("run again with the same drafts\n")
+    }
+
+    var model = Model {}
+    _ = model.run(drafts, Conditions { today: run.day.date, refused: run.refused() })
+    check_journal(model, told)
   })
 }
 
