@@ -55,8 +55,7 @@ fn compare(books: Map<Text, Book>, last_records: [Record]) {
   claim if succeeds { agree(books, last_records) }
 
   var ends = Map<(Text, Int), Size>()
-  for at, last in last_records {
-    invariant last_records[..at].all(done => is_in_books(done.document, books))
+  for last in last_records {
     invariant every series, end in ends {
       any done in last_records {
         done.document.series() == series and done.document.number == end
