@@ -3,7 +3,10 @@
 ## Open questions
 - **Can the real register give each series' last record?** The worker assumes so, and asks at the start of each run. Asking only by number can't find an office or a year that an old journal has never heard of.
 - **What if the current journal is gone for good?** The worker stays stopped, for all offices. It could rebuild the journal from the register, but would then trust the register's copy of each document.
-- **Who dates a document?** The spec doesn't say. A draft gives only the date of the service, and the document is dated when it's numbered, by the calendar in Estonia. So nothing can be backdated, and an act of 30 December that's invoiced on 2 January goes in the new year's series.
+- **Who dates a document?** The spec doesn't say. A draft gives only the date of the service, and the document is dated when it's numbered, by the calendar in Estonia. So a draft can't backdate its document, and an act of 30 December that's invoiced on 2 January goes in the new year's series.
+- **Should `--today` be limited?** It's trusted like the clock. A date in last year adds to last year's series, even after the new one has begun. One that's mistyped as October dates everything until October, for good. The worker could refuse both, but `--today` would then be no use for trying other dates.
+- **How old may a service be?** Any age, so a service date that's mistyped as 2006 is billed at 18%. A limit would catch that.
+- **Are ids that look alike the same?** No, they're compared byte for byte. If a sender adds a trailing space to an id when it resends a draft, the client is billed twice. Such ids could be rejected.
 - **When is a number cancelled?** Only when the register refuses its document. Silence never cancels one, since the register may have recorded it, and a refused question counts as silence. To undo an issued invoice, send a credit note.
 - **Do credit notes have a series of their own?** No. The spec gives one for each office and year, so they share it with the invoices.
 - **Does a credit note hold its id before its invoice has come?** No, since that invoice may never come. It counts as arriving just after its invoice, so a draft in between can take the id.
@@ -17,6 +20,7 @@
 4. Credit notes never total more than their invoice, and none is numbered until the register has recorded that invoice.
 5. Nobody is billed twice: a draft gets at most one number, however often it's sent.
 6. After silence, the worker asks the register what it recorded before it submits anything more for that office. The journal calls a number issued or cancelled only if the register does.
+7. Nothing is numbered from a journal that lacks what the register has recorded.
 
 ## Other rules
 - If the clock goes back, a series keeps its last date until the clock catches up. A clock or a `--today` that's too far ahead therefore dates the rest of that year's series, but no other year's.
