@@ -1,17 +1,8 @@
 # Notes
 
 ## Open questions
-- **Can the real register give each series' last record?** The worker assumes so, and asks at the start of each run. Asking only by number can't find an office or a year that an old journal has never heard of.
-- **What if the current journal is gone for good?** The worker stays stopped, for all offices. It could rebuild the journal from the register, but would then trust the register's copy of each document.
-- **Who dates a document?** The spec doesn't say. A draft gives only the date of the service, and the document is dated when it's numbered, by the calendar in Estonia. So a draft can't backdate its document, and an act of 30 December that's invoiced on 2 January goes in the new year's series.
-- **Should `--today` be limited?** It's trusted like the clock. A date in last year adds to last year's series, even after the new one has begun. One that's mistyped as October dates everything until October, for good. The worker could refuse both, but `--today` would then be no use for trying other dates.
 - **How old may a service be?** Any age, so a service date that's mistyped as 2006 is billed at 18%. A limit would catch that.
 - **Are ids that look alike the same?** No, they're compared byte for byte. If a sender adds a trailing space to an id when it resends a draft, the client is billed twice. Such ids could be rejected.
-- **When is a number cancelled?** Only when the register refuses its document. Silence never cancels one, since the register may have recorded it, and a refused question counts as silence. To undo an issued invoice, send a credit note.
-- **Do credit notes have a series of their own?** No. The spec gives one for each office and year, so they share it with the invoices.
-- **Does a credit note hold its id before its invoice has come?** No, since that invoice may never come. It counts as arriving just after its invoice, so a draft in between can take the id.
-- **Which offices exist?** There's no list, so any well-formed office code opens a series, even a mistyped one.
-- **How is a fee worked out?** The draft gives its prices, and the worker adds them up and adds VAT. It doesn't know the tariffs of the Notary Fees Act, or fees that are free of VAT.
 
 ## Rules that must always hold
 1. Every number in a series belongs to exactly one document or one recorded cancellation. None is skipped or used twice.
@@ -23,14 +14,20 @@
 7. Nothing is numbered from a journal that lacks what the register has recorded.
 
 ## Other rules
+- Any well-formed office code opens a series, even a mistyped one. There's no list of offices.
+- A draft gives its own prices, and the worker adds them up and adds VAT. It doesn't know the tariffs of the Notary Fees Act, or fees that are free of VAT.
+- A document is dated when it's numbered, by the calendar in Estonia. So an act of 30 December that's invoiced on 2 January goes in the new year's series.
 - If the clock goes back, a series keeps its last date until the clock catches up. A clock or a `--today` that's too far ahead therefore dates the rest of that year's series, but no other year's.
-- A credit note goes in the series of the year in which it's issued, at its invoice's rate of VAT. Its VAT is whatever leaves the right VAT on the rest of the invoice, so crediting all of it gives back exactly what was charged. So a batch has at most one credit note on each invoice whose VAT has to be rounded, and the next waits to see if it's cancelled.
+- A credit note shares the invoices' series, in the year in which it's issued, and has its invoice's rate of VAT. Its VAT is whatever leaves the right VAT on the rest of the invoice, so crediting all of it gives back exactly what was charged. So a batch has at most one credit note on each invoice whose VAT has to be rounded, and the next waits to see if it's cancelled.
 - VAT is Estonia's standard rate on the service date: 18%, 20% from July 2009, 22% from 2024, and 24% from July 2025. It's worked out on the invoice's sum, and half a cent rounds up.
 - A draft is rejected if it has an unknown or missing field, text with nothing visible in it, control characters, a negative price, a fraction of a cent, a sum of zero or of more than 10^15 euros, or a service date after the document's date. Blank lines are skipped.
+- Only the register's refusal of a document cancels its number. Silence never does, since the register may have recorded it, and a refused question counts as silence. To undo an issued invoice, send a credit note.
 - A rejected draft can be corrected and sent again with the same id. A cancelled one needs a new id. A different draft with an id that has a number is rejected.
 - Of two different drafts with one id, the earlier one that passes its checks gets it, at any batch size.
+- A credit note holds no id until its invoice has come. It counts as arriving just after its invoice, so a draft in between can take the id.
 - An office's drafts are numbered in the order they arrive, except for credit notes that have to wait. Those on one invoice keep their order, so the earlier ones are the ones that fit.
 - A credit note is rejected if its invoice was cancelled, or if the input ends and its office has no such invoice. Until the input ends, it waits.
 - In the printed journal, a document's title or client that's wider than 80 columns is cut short, and given in full in the row's note.
-- If one office's batch can't be settled, the whole run stops, since all offices share the register.
-- A run numbers and rejects nothing until the register has said where each series ends. If the journal lacks one of those documents, or the register ends before a settled number, the run stops until the current copy is put back. `journal` doesn't ask the register, and prints an old copy as it is.
+- If one office's batch can't be settled, the run stops for all offices, since they share the register.
+- The register can give each series' last record, and a run numbers and rejects nothing until it has. If the journal lacks one of those documents, or the register ends before a settled number, the run stops until the current copy is put back. `journal` doesn't ask the register, and prints an old copy as it is.
+- A lost journal isn't rebuilt from the register. All offices stay stopped.
