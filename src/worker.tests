@@ -1,6 +1,10 @@
+import json
 import sim
 import system { FakeDisk }
+import ./book { Document }
+import ./drafts { Draft }
 import ./fake_register { FakeRegister }
+import ./money
 import ./register { Register }
 import ./samples { credit_line, invoice_line }
 
@@ -93,4 +97,31 @@ test "whatever fails, running again leaves each draft one number, and the series
   _ = work()
   expect numbers("TLN") == ["1 a issued", "2 b cancelled", "3 x issued"]
   expect numbers("TRT") == ["1 a issued"]
+}
+
+// Leaves a journal with this invoice pending, whether or not it would pass today's checks.
+fn number_unchecked(line: Str) {
+  draft = json.decode<Draft>(line)
+  :invoice(invoice) = draft else panic("it's an invoice")
+  var saved = journal.open("books").0
+  saved.save([
+    :numbered(Document {
+      number: 1,
+      date: samples.date("2027-01-08"),
+      draft,
+      client: invoice.client,
+      vat_percent: 24,
+      amounts: money.with_vat(100, 24),
+    }),
+  ])
+}
+
+test "an invoice that was numbered with an invisible id is skipped when it's sent again" {
+  line = invoice_line("\u{200b}")
+  number_unchecked(line)
+  write_drafts([line])
+  expect work() == [
+    "issued TLN-2027-00001, invoice \u{200b}, 124.00 EUR",
+    "skipped line 1: it repeats TLN-2027-00001",
+  ]
 }
