@@ -142,6 +142,13 @@ pub fn prepare(line: [u8]) -> Prepared {
     any json.decode_strict<Draft>(text) returned draft { text == line and draft == result.draft }
   }
 
+  // It turns away only what no book can hold, so a draft that has a number can be found to repeat.
+  claim if fails {
+    every json.decode_strict<Draft>(_) returned draft {
+      not (0 < exact_sum(draft.items()) <= money.max_amount)
+    }
+  }
+
   draft = json.decode_strict<Draft>(line) catch e {
     // The decoder sees one line at a time, so its own line number would mislead.
     fail Problem.unreadable("{e}".replace("line 1: ", ""))

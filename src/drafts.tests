@@ -1,3 +1,5 @@
+import ./samples { Invisible }
+
 const invoice_line = `{"type":"invoice","office":"TLN1","id":"a","client":"Jüri Õun","service_date":"2027-01-05","items":[{"description":"Deed","price":120.50},{"description":"Copy","price":3.19,"quantity":2}]}`
 const credit_line = `{"type":"credit_note","office":"TLN1","id":"b","invoice":"a","reason":"One copy too many","items":[{"description":"Copy","price":3.19}]}`
 
@@ -37,19 +39,6 @@ test "a draft for nothing is refused" {
 
 test "a client that's only a zero-width space is blank" {
   expect problem_after("Jüri Õun", `\u200b`) == `"client": must not be blank`
-}
-
-table Invisible    | text: Str {
-  space            | " "
-  no_break_space   | "\u{a0}"
-  wide_space       | "\u{3000}"
-  soft_hyphen      | "\u{ad}"
-  zero_width_space | "\u{200b}"
-  joiner           | "\u{200d}"
-  word_joiner      | "\u{2060}"
-  byte_order_mark  | "\u{feff}"
-  hangul_filler    | "\u{3164}"
-  selector         | "\u{fe0f}"
 }
 
 test "each text that a draft supplies needs something visible, and may have anything around it" (

@@ -2,6 +2,19 @@
 import time
 import ./drafts { Prepared }
 
+pub table Invisible | text: Str {
+  space             | " "
+  no_break_space    | "\u{a0}"
+  wide_space        | "\u{3000}"
+  soft_hyphen       | "\u{ad}"
+  zero_width_space  | "\u{200b}"
+  joiner            | "\u{200d}"
+  word_joiner       | "\u{2060}"
+  byte_order_mark   | "\u{feff}"
+  hangul_filler     | "\u{3164}"
+  selector          | "\u{fe0f}"
+}
+
 pub fn date(text: Str) -> time.Date { time.Date.read(text) else panic("not a date") }
 
 pub fn invoice_line(

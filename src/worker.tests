@@ -6,7 +6,7 @@ import ./drafts { Draft }
 import ./fake_register { FakeRegister }
 import ./money
 import ./register { Register }
-import ./samples { credit_line, invoice_line }
+import ./samples { Invisible, credit_line, invoice_line }
 
 with Register = FakeRegister {}, Fs, Disk, FileInfo, FileControl = FakeDisk.new()
 
@@ -19,10 +19,10 @@ const settings = Settings {
 fn write_drafts(lines: [Text]) { io.save("drafts", lines.join("")) }
 
 // Runs the worker on the drafts, and returns what it told its user.
-fn work(connections: Connections = 2) -> List<Text> {
+fn work(connections: Connections = 2, today: time.Date? = none) -> List<Text> {
   (saved, books) = journal.open("books")
   var told = List<Text>()
-  run(saved, books, "drafts", Settings { ..settings, connections }, news => {
+  run(saved, books, "drafts", Settings { ..settings, connections, today }, news => {
     told.append(news.map(notice => notice.message()))
   })
 
@@ -99,17 +99,15 @@ test "whatever fails, running again leaves each draft one number, and the series
   expect numbers("TRT") == ["1 a issued"]
 }
 
-// Leaves a journal with this invoice pending, whether or not it would pass today's checks.
-fn number_unchecked(line: Str) {
-  draft = json.decode<Draft>(line)
-  :invoice(invoice) = draft else panic("it's an invoice")
+// Leaves a draft for 100 euros pending in the journal, whether or not it passes today's checks.
+fn number_unchecked(line: Str, number: Size = 1, client: Str = "Mari") {
   var saved = journal.open("books").0
   saved.save([
     :numbered(Document {
-      number: 1,
+      number,
       date: samples.date("2027-01-08"),
-      draft,
-      client: invoice.client,
+      draft: json.decode<Draft>(line),
+      client,
       vat_percent: 24,
       amounts: money.with_vat(100, 24),
     }),
@@ -124,4 +122,42 @@ test "an invoice that was numbered with an invisible id is skipped when it's sen
     "issued TLN-2027-00001, invoice \u{200b}, 124.00 EUR",
     "skipped line 1: it repeats TLN-2027-00001",
   ]
+}
+
+// Text that a journal can hold, with or without something visible in it.
+data Spelling { before: Invisible?, is_visible: Bool, after: Invisible? }
+
+// Words of different lengths stay different.
+fn Spelling.of(self, word: Str) -> Text {
+  middle = if @is_visible { Text(word) } else { "\u{200c}".repeat(word.size) }
+  "{@before?.text else ""}{middle}{@after?.text else ""}"
+}
+
+type PastYear = Int where 0 <= it <= 2026
+
+test "whatever a journal can hold is settled, and is a repeat on any day" (
+  id: Spelling,
+  client: Spelling,
+  description: Spelling,
+  note_id: Spelling,
+  reason: Spelling,
+  service_year: PastYear,
+  today: time.Date,
+) {
+  invoice = invoice_line(id.of("a"), client: client.of("Mari"))
+    .replace("2026-", "{service_year.zero_pad(4)}-")
+    .replace("Deed", description.of("Deed"))
+
+  note = credit_line(note_id.of("note"), id.of("a"), "100")
+    .replace("Overcharged", reason.of("Overcharged"))
+
+  number_unchecked(invoice, 1, client.of("Mari"))
+  write_drafts([invoice])
+  expect work(today: today)[1..] == ["skipped line 1: it repeats TLN-2027-00001"]
+
+  number_unchecked(note, 2, client.of("Mari"))
+  write_drafts([note, invoice])
+  expect work(today: today)[1..]
+    == ["skipped line 1: it repeats TLN-2027-00002", "skipped line 2: it repeats TLN-2027-00001"]
+  expect numbers("TLN") == ["1 {id.of("a")} issued", "2 {note_id.of("note")} issued"]
 }
