@@ -1,7 +1,7 @@
 // One office's documents, in the order in which they were numbered. Every rule about numbers, dates
 // and credits is a claim on the Book.
 import time
-import ./drafts { CreditNote, Draft, Invoice, Label, Prepared }
+import ./drafts { CreditNote, Draft, Flaw, Invoice, Label, Prepared }
 import ./money { Amount, Amounts, Euros, Percent }
 
 part proofs/book
@@ -195,6 +195,7 @@ pub type Decision =
 
 pub type Rejection =
   | id_in_use(number: Text)
+  | flawed(Flaw)
   | service_in_future
   | not_an_invoice(number: Text)
   | invoice_cancelled(number: Text)
@@ -203,6 +204,7 @@ pub type Rejection =
 pub fn Rejection.message(self) -> Text {
   match self {
     :id_in_use(number) => "a different draft with this id has the number {number}"
+    :flawed(flaw) => flaw.message
     :service_in_future => "its service date is in the future"
     :not_an_invoice(number) => "it credits {number}, which isn't an invoice"
     :invoice_cancelled(number) => "its invoice {number} was cancelled"
@@ -268,8 +270,11 @@ pub fn Book.decide(self, prepared: Prepared, today: time.Date) -> Decision {
     @entries.has(entry) and entry.document.draft == prepared.draft
   }
 
+  // A flawed draft gets no number, and doesn't wait for one.
+  claim if prepared.flaw is not none { result is :repeat(_) | :reject(_) }
+
   // A good draft isn't turned away.
-  claim if @find(prepared.draft.id()) is none {
+  claim if @find(prepared.draft.id()) is none and prepared.flaw is none {
     match prepared.draft {
       :invoice(invoice) => invoice.service_date > today or result is :number(_)
       :credit_note(note) => every entry in @entries {
@@ -287,6 +292,7 @@ pub fn Book.decide(self, prepared: Prepared, today: time.Date) -> Decision {
     return :reject(:id_in_use(entry.document.full_number()))
   }
 
+  if prepared.flaw is some(flaw) { return :reject(:flawed(flaw)) }
   match prepared.draft {
     :invoice(invoice) => @decide_invoice(invoice, prepared.net, today)
     :credit_note(note) => @decide_credit_note(note, prepared.net, today)

@@ -49,11 +49,27 @@ pub fn Desks.new(take books: Map<Text, Book>) -> Desks {
 }
 
 pub fn Desks.receive(edit self, take arrival: Arrival) {
+  // A draft that has a number isn't rejected here, whatever its flaws.
+  claim if (old @by_office).get(arrival.prepared.draft.office()) is some(desk)
+      and any entry in desk.book.entries { entry.document.draft == arrival.prepared.draft } {
+    @notices == old @notices
+  }
+
+  // A flaw is reported at once, so that the draft neither waits for an invoice nor reserves an id.
+  if arrival.prepared.flaw is some(flaw) and not @has_numbered(arrival.prepared.draft) {
+    return @reject(arrival.line, flaw.message)
+  }
+
   office = arrival.prepared.draft.office()
   edit desk = @by_office.get_or_insert_by(office, () => Desk { book: Book.new(office) })
   if not desk.is_active { @turns.push_back(office) }
   desk.is_active = true
   desk.ready.push_back(arrival)
+}
+
+fn Desks.has_numbered(self, draft: Draft) -> Bool {
+  desk = @by_office.get(draft.office()) else return false
+  desk.book.find(draft.id()) is some(entry) and entry.document.draft == draft
 }
 
 // Notes a draft that failed its own checks, and so never reaches a desk.

@@ -30,16 +30,24 @@ pub type Draft = invoice(Invoice) | credit_note(CreditNote)
 
 pub Draft is Json { tag = :member("type") }
 
-// A draft that has passed these checks, and the sum of its items.
-pub type Prepared { pub readonly draft: Draft, pub readonly net: Amount }
+// What keeps a draft from getting a number now, though it may have one from before the check was
+// added. So the saved types can't refuse it, and nor can `prepare`, which doesn't see the books.
+pub table Flaw      | message: Str {
+  blank_client      | `"client": must not be blank`
+  blank_reason      | `"reason": must not be blank`
+  blank_id          | `"id": must not be blank`
+  blank_description | `"description": must not be blank`
+}
+
+// A draft that a book could hold, and the sum of its items.
+pub type Prepared { pub readonly draft: Draft, pub readonly net: Amount, pub readonly flaw: Flaw? }
   claim is_fee_for(@draft, @net)
 
-pub type Problem = unreadable(Text) | blank(field: Text) | no_amount | too_large
+pub type Problem = unreadable(Text) | no_amount | too_large
 
 pub fn Problem.message(self) -> Text {
   match self {
     :unreadable(why) => why
-    :blank(field) => "\"{field}\": must not be blank"
     :no_amount => "its items add up to nothing"
     :too_large => "its items add up to more than {money.max_amount}"
   }
@@ -115,26 +123,21 @@ fn calculate(take draft: Draft) -> Prepared {
 
   net = add_up(draft.items())
   if net == 0 { fail Problem.no_amount }
-  Prepared { draft, net }
+  Prepared { flaw: find_flaw(draft), draft, net }
 }
 
-// A Label may be all invisible characters, and saved journals may hold such ones, so that type
-// can't refuse them. A credit note's `invoice` is left out, so that those can still be credited.
-fn refuse_invisible_text(draft: Draft) {
-  match draft {
-    :invoice(invoice) => refuse_invisible("client", invoice.client)
-    :credit_note(note) => refuse_invisible("reason", note.reason)
-  }
-
-  refuse_invisible("id", draft.id())
-  for item in draft.items() { refuse_invisible("description", item.description) }
+// A credit note's `invoice` is left out, so that an invoice with a flawed id can still be credited.
+fn find_flaw(draft: Draft) -> Flaw? {
+  if draft is :invoice(invoice) and is_blank(invoice.client) { return :blank_client }
+  if draft is :credit_note(note) and is_blank(note.reason) { return :blank_reason }
+  if is_blank(draft.id()) { return :blank_id }
+  if draft.items().any(item => is_blank(item.description)) { return :blank_description }
+  none
 }
 
-fn refuse_invisible(field: Str, text: Str) {
-  if text.chars.all(char => char.is_space() or unicode.is_default_ignorable(char)) {
-    fail Problem.blank(field)
-  }
-}
+fn is_blank(text: Str) -> Bool { text.chars.all(is_invisible) }
+
+fn is_invisible(char: Char) -> Bool { char.is_space() or unicode.is_default_ignorable(char) }
 
 // Unknown fields are refused, since a misspelled "quantity" would otherwise bill for just one.
 pub fn prepare(line: [u8]) -> Prepared {
@@ -154,6 +157,5 @@ pub fn prepare(line: [u8]) -> Prepared {
     fail Problem.unreadable("{e}".replace("line 1: ", ""))
   }
 
-  refuse_invisible_text(draft)
   calculate(draft)
 }

@@ -9,9 +9,11 @@ test "a draft's items are added up" {
 }
 
 // Returns what's wrong with the invoice after a change to its text.
-fn problem_after(was: Str, now: Str) -> Text {
-  _ = prepare(invoice_line.replace(was, now)) catch problem { return problem.message() }
-  "nothing"
+fn problem_after(was: Str, now: Str) -> Text { problem_in(invoice_line.replace(was, now)) }
+
+fn problem_in(line: Str) -> Text {
+  prepared = prepare(line) catch problem { return problem.message() }
+  prepared.flaw?.message else "nothing"
 }
 
 test problem_after {
@@ -54,6 +56,7 @@ test "each text that a draft supplies needs something visible, and may have anyt
     (credit_line, `"Copy"`),
   )
   blank = padding.map(one => one.text).join("")
-  expect prepare(line.replace(was, "\"{blank}\"")) fails _
+  expect problem_in(line.replace(was, "\"{blank}\"")).contains("must not be blank")
+  expect problem_in(line.replace(was, "\"{blank}Õ{blank}\"")) == "nothing"
   expect prepare(line.replace(was, "\"{blank}Õ{blank}\"")).net == prepare(line).net
 }

@@ -161,3 +161,15 @@ test "whatever a journal can hold is settled, and is a repeat on any day" (
     == ["skipped line 1: it repeats TLN-2027-00002", "skipped line 2: it repeats TLN-2027-00001"]
   expect numbers("TLN") == ["1 {id.of("a")} issued", "2 {note_id.of("note")} issued"]
 }
+
+test "a flawed draft is a repeat only if that very draft has a number, even a cancelled one" {
+  line = invoice_line("\u{200b}", client: "Nobody")
+  number_unchecked(line, client: "Nobody")
+  write_drafts([invoice_line("\u{200b}"), line.replace("TLN", "TRT"), line])
+  expect work().sorted() == [
+    "cancelled TLN-2027-00001, invoice \u{200b}: the register refused it: who?",
+    `rejected line 1: "id": must not be blank`,
+    `rejected line 2: "id": must not be blank`,
+    "skipped line 3: it repeats TLN-2027-00001, which was cancelled",
+  ]
+}
