@@ -199,3 +199,26 @@ test "a register that has lost an invoice isn't sent its credit note" with scena
     expect ran.stdout == "" and ran.exit_code == 3
   })
 }
+
+test "an id that's pasted with something invisible doesn't bill or credit again" with scenarios {
+  with_tool(() => {
+    expect run_command("issue books", input: invoice_line("a1")).stdout
+      == "issued TLN-2027-00001, invoice a1, 124.00 EUR\n"
+
+    ids = ["a1 ", " a1", `a1\u00a0`, `a\u200b1`, `\ufeffa1`, `a\u00a01`]
+    lines = ids.list().map(id => invoice_line(id)) + [credit_line("c1 ", "a1", "100")]
+    reason = `"id": must not have invisible characters, or a space at either end`
+    expect run_command("issue books", input: lines.join("")) == CommandResult {
+      exit_code: 1,
+      stdout: List.filled_by(7, at => "rejected line {at + 1}: {reason}\n").join(""),
+    }
+
+    // Other ids are compared exactly, and the rejections have used no number.
+    others = invoice_line("a 1") + invoice_line("A1") + credit_line("c1", "a1", "100")
+    expect run_command("issue books", input: others) == CommandResult {
+      stdout: "issued TLN-2027-00002, invoice a 1, 124.00 EUR\n"
+        + "issued TLN-2027-00003, invoice A1, 124.00 EUR\n"
+        + "issued TLN-2027-00004, credit note c1, 124.00 EUR\n",
+    }
+  })
+}
