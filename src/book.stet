@@ -270,6 +270,9 @@ pub fn Book.decide(self, prepared: Prepared, today: time.Date) -> Decision {
     @entries.has(entry) and entry.document.draft == prepared.draft
   }
 
+  // An id that gets a number hides nothing, so it can't pass for another in the journal.
+  claim if result is :number(document) { drafts.is_plain_id(document.draft.id()) }
+
   // A flawed draft gets no number, and doesn't wait for one.
   claim if prepared.flaw is not none { result is :repeat(_) | :reject(_) }
 

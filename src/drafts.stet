@@ -96,6 +96,16 @@ pub spec fn is_fee_for(draft: Draft, net: Amount) -> Bool {
   net > 0 and net == exact_sum(draft.items())
 }
 
+// All that can't be seen in it is plain spaces, with other characters on both sides.
+pub spec fn is_plain_id(id: Str) -> Bool {
+  chars = id.chars.remaining()
+  every at, char in chars {
+    if char.is_space() or unicode.is_default_ignorable(char) {
+      char == ' ' and 0 < at < chars.size - 1
+    }
+  }
+}
+
 // Checks a fee that was saved with its draft.
 pub fn Draft.adds_up_to(self, net: Amount) -> Bool {
   claim result == is_fee_for(self, net)

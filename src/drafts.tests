@@ -43,7 +43,9 @@ test "a client that's only a zero-width space is blank" {
   expect problem_after("Jüri Õun", `\u200b`) == `"client": must not be blank`
 }
 
-test "each text that a draft supplies needs something visible, and may have anything around it" (
+const look_alike = `"id": must not have invisible characters, or a space at either end`
+
+test "each text that a draft supplies needs something visible, and all but an id may be padded" (
   padding: List<Invisible>,
 ) {
   (line, was): (Str, Str) = each(
@@ -57,6 +59,24 @@ test "each text that a draft supplies needs something visible, and may have anyt
   )
   blank = padding.map(one => one.text).join("")
   expect problem_in(line.replace(was, "\"{blank}\"")).contains("must not be blank")
-  expect problem_in(line.replace(was, "\"{blank}Õ{blank}\"")) == "nothing"
+  is_padded_id = was is `"a"` | `"b"` and not padding.is_empty()
+  expect problem_in(line.replace(was, "\"{blank}Õ{blank}\""))
+    == if is_padded_id { look_alike } else { "nothing" }
   expect prepare(line.replace(was, "\"{blank}Õ{blank}\"")).net == prepare(line).net
+}
+
+type Gap = List<Invisible> where it.size <= 2
+
+test "an id may have plain spaces inside it, and nothing else that's invisible" (gap: Gap) {
+  (line, was): (Str, Str) = each((invoice_line, `"a"`), (credit_line, `"b"`))
+  (before, after): (Str, Str) = each(("", "Õ1"), ("Õ", "1"), ("Õ1", ""))
+  id = "{before}{gap.map(one => one.text).join("")}{after}"
+  is_allowed = gap.is_empty() or (after == "1" and gap.all(one => one is :space))
+  expect problem_in(line.replace(was, "\"{id}\""))
+    == if is_allowed { "nothing" } else { look_alike }
+}
+
+test "an id with a control character keeps that message" {
+  expect problem_after(`"a"`, each(`"a\t"`, `"a\u2028"`, `"\u200ea"`))
+    == `"id": must not be blank or have control characters`
 }

@@ -6,8 +6,14 @@ import ./plain_model { Conditions, Model, Numbered, Sample, euros, verdicts_in }
 
 // With so few of each, drafts often meet.
 type Office = tln | trt
-type Id = a | b | c
 type Cents = Int where 0 <= it <= 99
+
+table Id | text: Str {
+  a      | "a"
+  b      | "b"
+  c      | "c"
+  pasted | "a "
+}
 
 table Day   | date: Str {
   early     | "2026-12-30"
@@ -42,9 +48,9 @@ type Runs = List<Run> where it.size <= 4
 
 fn Choice.sample(self, own_id: Str) -> Sample {
   (id, kind): (Str, plain_model.Kind) = match @kind {
-    :invoice(shape) => (@invoice.name, :invoice(shape.client, shape.service_date))
-    :credit_note => (own_id, :credit_note(@invoice.name))
-    :credit_note_named(name) => (name.name, :credit_note(@invoice.name))
+    :invoice(shape) => (@invoice.text, :invoice(shape.client, shape.service_date))
+    :credit_note => (own_id, :credit_note(@invoice.text))
+    :credit_note_named(name) => (name.text, :credit_note(@invoice.text))
   }
 
   Sample { office: @office.name.upper_ascii(), id, cents: @cents, kind }

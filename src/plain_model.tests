@@ -80,7 +80,8 @@ fn Model.take_in(edit self, sample: Sample, line: Int, conditions: Conditions) -
 
 // Returns none if the draft fails its checks.
 fn Model.document_for(self, sample: Sample, today: Str) -> Numbered? {
-  if sample.cents == 0 { return none }
+  // A plain space is the only invisible character that the samples have.
+  if sample.cents == 0 or sample.id != sample.id.trim() { return none }
   match sample.kind {
     :invoice(client, service_date) => {
       date = @date_from(sample.office, today)
