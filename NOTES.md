@@ -2,7 +2,6 @@
 
 ## Open questions
 - **How old may a service be?** Any age, so a service date that's mistyped as 2006 is billed at 18%. A limit would catch that.
-- **Are ids that look alike the same?** No, they're compared byte for byte. If a sender adds a trailing space to an id when it resends a draft, the client is billed twice. Such ids could be rejected.
 
 ## Rules that must always hold
 1. Every number in a series belongs to exactly one document or one recorded cancellation. None is skipped or used twice.
@@ -12,6 +11,7 @@
 5. Nobody is billed twice: a draft gets at most one number, however often it's sent. One that has a number is skipped as a repeat, however late it's sent again and whatever checks have been added since.
 6. After silence, the worker asks the register what it recorded before it submits anything more for that office. The journal calls a number issued or cancelled only if the register does.
 7. Nothing is numbered from a journal that lacks what the register has recorded.
+8. No new number goes to an id with an invisible character other than an inner plain space. Invisible means white space of any kind, or a character that shows nothing (Unicode's default ignorable ones).
 
 ## Other rules
 - Any well-formed office code opens a series, even a mistyped one. There's no list of offices.

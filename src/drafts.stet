@@ -37,11 +37,13 @@ pub table Flaw      | message: Str {
   blank_reason      | `"reason": must not be blank`
   blank_id          | `"id": must not be blank`
   blank_description | `"description": must not be blank`
+  look_alike_id     | `"id": must not have invisible characters, or a space at either end`
 }
 
 // A draft that a book could hold, and the sum of its items.
 pub type Prepared { pub readonly draft: Draft, pub readonly net: Amount, pub readonly flaw: Flaw? }
   claim is_fee_for(@draft, @net)
+  claim (@flaw is none) == (has_visible_texts(@draft) and is_plain_id(@draft.id()))
 
 pub type Problem = unreadable(Text) | no_amount | too_large
 
@@ -96,14 +98,25 @@ pub spec fn is_fee_for(draft: Draft, net: Amount) -> Bool {
   net > 0 and net == exact_sum(draft.items())
 }
 
+spec fn is_seen(char: Char) -> Bool { not (char.is_space() or unicode.is_default_ignorable(char)) }
+
+spec fn shows_something(text: Str) -> Bool {
+  any char in text.chars.remaining() { is_seen(char) }
+}
+
+spec fn has_visible_texts(draft: Draft) -> Bool {
+  shows_something(draft.id())
+    and draft.items().all(item => shows_something(item.description))
+    and match draft {
+      :invoice(invoice) => shows_something(invoice.client)
+      :credit_note(note) => shows_something(note.reason)
+    }
+}
+
 // All that can't be seen in it is plain spaces, with other characters on both sides.
 pub spec fn is_plain_id(id: Str) -> Bool {
   chars = id.chars.remaining()
-  every at, char in chars {
-    if char.is_space() or unicode.is_default_ignorable(char) {
-      char == ' ' and 0 < at < chars.size - 1
-    }
-  }
+  every at, char in chars { is_seen(char) or (char == ' ' and 0 < at < chars.size - 1) }
 }
 
 // Checks a fee that was saved with its draft.
@@ -142,10 +155,20 @@ fn find_flaw(draft: Draft) -> Flaw? {
   if draft is :credit_note(note) and is_blank(note.reason) { return :blank_reason }
   if is_blank(draft.id()) { return :blank_id }
   if draft.items().any(item => is_blank(item.description)) { return :blank_description }
+  if hides_characters(draft.id()) { return :look_alike_id }
   none
 }
 
 fn is_blank(text: Str) -> Bool { text.chars.all(is_invisible) }
+
+fn hides_characters(id: Str) -> Bool {
+  claim result == not is_plain_id(id)
+
+  chars = id.char_list()
+  chars.first() == ' '
+    or chars.last() == ' '
+    or chars.any(char => char != ' ' and is_invisible(char))
+}
 
 fn is_invisible(char: Char) -> Bool { char.is_space() or unicode.is_default_ignorable(char) }
 
