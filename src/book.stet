@@ -250,6 +250,11 @@ pub fn Book.decide(self, prepared: Prepared, today: time.Date) -> Decision {
     document.vat_percent == money.vat_percent(invoice.service_date)
   }
 
+  // An invoice's service is at most three calendar years back. Old journals may have earlier ones.
+  claim if result is :number(document) and document.draft is :invoice(invoice) {
+    document.date.year - invoice.service_date.year <= 3
+  }
+
   // A credit note keeps the VAT on the rest of its invoice right. One for all the rest gives back
   // all the VAT that's left.
   claim if result is :number(document) and document.draft is :credit_note(note) {
@@ -279,7 +284,9 @@ pub fn Book.decide(self, prepared: Prepared, today: time.Date) -> Decision {
   // A good draft isn't turned away.
   claim if @find(prepared.draft.id()) is none and prepared.flaw is none {
     match prepared.draft {
-      :invoice(invoice) => invoice.service_date > today or result is :number(_)
+      :invoice(invoice) => invoice.service_date > today
+        or today.year - invoice.service_date.year > 3
+        or result is :number(_)
       :credit_note(note) => every entry in @entries {
         if is_issued_invoice(entry, note.invoice)
             and credited_net(@entries, note.invoice) + prepared.net.units

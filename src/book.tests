@@ -121,3 +121,18 @@ test "a document that would break a rule can't be added" {
 
   expect not book.can_add(Document { ..note, amounts: Amounts { net: 100, vat: 24.01 } })
 }
+
+type Year = Int where 2000 <= it <= 2100
+type YearsBack = Int where 0 <= it <= 3
+
+test "a recent service is billed, but not with a slip in its decade or century" (
+  year: Year,
+  years_back: YearsBack,
+) {
+  typed = "{year - years_back}"
+  (place, digit) = (each(0..3), each(0..10))
+  retyped = "{typed[..place]}{digit}{typed[place + 1..]}"
+  line = samples.invoice_line("a").replace("2026-12-30", "{retyped}-01-01")
+  decision = Book.new("TLN").decide(samples.prepared(line), date("{year}-12-31"))
+  expect (decision is :number(_)) == (retyped == typed)
+}

@@ -27,6 +27,7 @@ table Shape       | client: Str | service_date: Str {
   refused         | "Nobody"    | "2026-12-30"
   at_an_old_rate  | "Jaan"      | "2025-06-30"
   maybe_too_early | "Mari"      | "2026-12-31"
+  maybe_too_old   | "Mari"      | "2023-12-31"
 }
 
 // A credit note has an id of its own, unless it takes one that other drafts may have.

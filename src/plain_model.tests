@@ -86,7 +86,16 @@ fn Model.document_for(self, sample: Sample, today: Str) -> Numbered? {
     :invoice(client, service_date) => {
       date = @date_from(sample.office, today)
       if service_date > date { return none }
-      percent = if service_date < "2025-07-01" { 22 } else { 24 }
+      if service_date < "{(date[..4].to_int() else panic("it's a year")) - 3}-01-01" { return none }
+
+      percent = if service_date < "2024-01-01" {
+        20
+      } else if service_date < "2025-07-01" {
+        22
+      } else {
+        24
+      }
+
       Numbered {
         sample,
         date,
