@@ -1,7 +1,7 @@
 # Notes
 
 ## Open questions
-- **How old may a service be?** Any age, so a service date that's mistyped as 2006 is billed at 18%. A limit would catch that.
+None.
 
 ## Rules that must always hold
 1. Every number in a series belongs to exactly one document or one recorded cancellation. None is skipped or used twice.
@@ -12,6 +12,7 @@
 6. After silence, the worker asks the register what it recorded before it submits anything more for that office. The journal calls a number issued or cancelled only if the register does.
 7. Nothing is numbered from a journal that lacks what the register has recorded.
 8. No new number goes to an id with an invisible character other than an inner plain space. Invisible means white space of any kind, or a character that shows nothing (Unicode's default ignorable ones).
+9. No new number goes to an invoice for a service more than three calendar years before the document's year. An invoice of any age can still be credited, at its own rate.
 
 ## Other rules
 - Any well-formed office code opens a series, even a mistyped one. There's no list of offices.
@@ -21,7 +22,7 @@
 - A credit note shares the invoices' series, in the year in which it's issued, and has its invoice's rate of VAT. Its VAT is whatever leaves the right VAT on the rest of the invoice, so crediting all of it gives back exactly what was charged. So a batch has at most one credit note on each invoice whose VAT has to be rounded, and the next waits to see if it's cancelled.
 - VAT is Estonia's standard rate on the service date: 18%, 20% from July 2009, 22% from 2024, and 24% from July 2025. It's worked out on the invoice's sum, and half a cent rounds up.
 - A draft is rejected if it has an unknown or missing field, text with nothing visible in it, control characters, a negative price, a fraction of a cent, a sum of zero or of more than 10^15 euros, or a service date after the document's date. Blank lines are skipped.
-- A journal that holds a document from before one of those checks was added still opens and prints, its pending numbers are settled, and a credit note may name any such invoice.
+- A journal that holds a document from before a check was added still opens and prints, its pending numbers are settled, and a credit note may name any such invoice.
 - Only the register's refusal of a document cancels its number. Silence never does, since the register may have recorded it, and a refused question counts as silence. To undo an issued invoice, send a credit note.
 - A rejected draft can be corrected and sent again with the same id. A cancelled one needs a new id. A different draft with an id that has a number is rejected.
 - Of two different drafts with one id, the earlier one that passes its checks gets it, at any batch size.

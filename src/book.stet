@@ -6,6 +6,9 @@ import ./money { Amount, Amounts, Euros, Percent }
 
 part proofs/book
 
+// In calendar years before the invoice's. An older service date is taken for a slip.
+const max_service_age = 3
+
 // A numbered draft. It belongs to the series for its office and the year of its date.
 pub data Document {
   number: Size,
@@ -197,6 +200,7 @@ pub type Rejection =
   | id_in_use(number: Text)
   | flawed(Flaw)
   | service_in_future
+  | service_too_old(earliest_year: Int)
   | not_an_invoice(number: Text)
   | invoice_cancelled(number: Text)
   | more_than_invoice(left: Euros)
@@ -206,6 +210,7 @@ pub fn Rejection.message(self) -> Text {
     :id_in_use(number) => "a different draft with this id has the number {number}"
     :flawed(flaw) => flaw.message
     :service_in_future => "its service date is in the future"
+    :service_too_old(earliest_year) => "its service date is before {earliest_year}"
     :not_an_invoice(number) => "it credits {number}, which isn't an invoice"
     :invoice_cancelled(number) => "its invoice {number} was cancelled"
     :more_than_invoice(left) => "its invoice has only {left} left to credit, before VAT"
@@ -313,6 +318,9 @@ fn Book.decide_invoice(self, invoice: Invoice, net: Amount, today: time.Date) ->
   next = @next_in_series(today)
   if invoice.service_date > next.date { return :reject(:service_in_future) }
 
+  earliest_year = next.date.year - max_service_age
+  if invoice.service_date.year < earliest_year { return :reject(:service_too_old(earliest_year)) }
+
   vat_percent = money.vat_percent(invoice.service_date)
   :number(Document {
     number: next.number,
@@ -357,7 +365,8 @@ fn Book.has_pending_credit(self, invoice_id: Str) -> Bool {
 }
 
 // Returns whether the document may come next. All that `decide` numbers does, and one that's read
-// back from a file has to be tested.
+// back from a file has to be tested. It may be older than the checks on flaws and on a service's
+// age, so those aren't made here.
 pub fn Book.can_add(self, document: Document) -> Bool {
   if document.draft.office() != @office { return false }
 

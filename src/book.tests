@@ -30,7 +30,8 @@ test "each year has its own series, whose dates hold when the clock goes back" {
 
 test "a clock that's years ahead doesn't spoil this year's dates" {
   var book = Book.new("TLN")
-  expect book.offer(invoice("a"), "2099-01-01") == "TLN-2099-00001 2099-01-01 124.00"
+  recent = samples.prepared(samples.invoice_line("a").replace("2026-", "2098-"))
+  expect book.offer(recent, "2099-01-01") == "TLN-2099-00001 2099-01-01 124.00"
   expect book.offer(invoice("b")) == "TLN-2027-00001 2027-01-08 124.00"
 }
 
