@@ -2,7 +2,7 @@
 // take turns, and each has at most one batch out.
 import time
 import ./book { Book, Entry }
-import ./drafts { Draft, Prepared }
+import ./drafts { Draft, Flaw, Prepared }
 import ./money
 import ./notices { Notice }
 import ./register { Batch, Record }
@@ -56,9 +56,7 @@ pub fn Desks.receive(edit self, take arrival: Arrival) {
   }
 
   // A flaw is reported at once, so that the draft neither waits for an invoice nor reserves an id.
-  if arrival.prepared.flaw is some(flaw) and not @has_numbered(arrival.prepared.draft) {
-    return @reject(arrival.line, flaw.message)
-  }
+  if @flaw_to_report(arrival.prepared) is some(flaw) { return @reject(arrival.line, flaw.message) }
 
   office = arrival.prepared.draft.office()
   edit desk = @by_office.get_or_insert_by(office, () => Desk { book: Book.new(office) })
@@ -67,9 +65,13 @@ pub fn Desks.receive(edit self, take arrival: Arrival) {
   desk.ready.push_back(arrival)
 }
 
-fn Desks.has_numbered(self, draft: Draft) -> Bool {
-  desk = @by_office.get(draft.office()) else return false
-  desk.book.find(draft.id()) is some(entry) and entry.document.draft == draft
+// Returns none for a repeat. So it does for a look-alike id that has a number, whose sender should
+// hear of that number before being told to correct the id.
+fn Desks.flaw_to_report(self, prepared: Prepared) -> Flaw? {
+  flaw = try prepared.flaw
+  desk = @by_office.get(prepared.draft.office()) else return flaw
+  entry = desk.book.find(prepared.draft.id()) else return flaw
+  if entry.document.draft == prepared.draft or flaw is :look_alike_id { none } else { flaw }
 }
 
 // Notes a draft that failed its own checks, and so never reaches a desk.

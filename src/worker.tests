@@ -173,3 +173,10 @@ test "a flawed draft is a repeat only if that very draft has a number, even a ca
     "skipped line 3: it repeats TLN-2027-00001, which was cancelled",
   ]
 }
+
+test "a different draft with a look-alike id that has a number is told of that number" {
+  number_unchecked(invoice_line("a "))
+  write_drafts([invoice_line("a ", "99")])
+  expect work()[1..]
+    == ["rejected line 1: a different draft with this id has the number TLN-2027-00001"]
+}
