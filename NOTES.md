@@ -17,12 +17,12 @@ None.
 ## Other rules
 - Any well-formed office code opens a series, even a mistyped one. There's no list of offices.
 - A draft gives its own prices, and the worker adds them up and adds VAT. It doesn't know the tariffs of the Notary Fees Act, or fees that are free of VAT.
-- A document is dated when it's numbered, by the calendar in Estonia. So an act of 30 December that's invoiced on 2 January goes in the new year's series.
+- A document is dated when it's numbered, by the calendar in Estonia. So an act of 30 December that's invoiced on 2 January goes in the new year's series. `--today` is trusted like the clock.
 - If the clock goes back, a series keeps its last date until the clock catches up. A clock or a `--today` that's too far ahead therefore dates the rest of that year's series, but no other year's.
 - A credit note shares the invoices' series, in the year in which it's issued, and has its invoice's rate of VAT. Its VAT is whatever leaves the right VAT on the rest of the invoice, so crediting all of it gives back exactly what was charged. So a batch has at most one credit note on each invoice whose VAT has to be rounded, and the next waits to see if it's cancelled.
 - VAT is Estonia's standard rate on the service date: 18%, 20% from July 2009, 22% from 2024, and 24% from July 2025. It's worked out on the invoice's sum, and half a cent rounds up.
 - A draft is rejected if it has an unknown or missing field, text with nothing visible in it, control characters, a negative price, a fraction of a cent, a sum of zero or of more than 10^15 euros, or a service date after the document's date. Blank lines are skipped.
-- A journal that holds a document from before a check was added still opens and prints, its pending numbers are settled, and a credit note may name any such invoice.
+- A journal that holds a document from before a check was added still opens and prints, its pending numbers are settled, and a credit note may name any such invoice. Its id is still compared exactly, so `a1` is a new draft even where `"a1 "` has a number.
 - Only the register's refusal of a document cancels its number. Silence never does, since the register may have recorded it, and a refused question counts as silence. To undo an issued invoice, send a credit note.
 - A rejected draft can be corrected and sent again with the same id. A cancelled one needs a new id. A different draft with an id that has a number is rejected.
 - Of two different drafts with one id, the earlier one that passes its checks gets it, at any batch size.

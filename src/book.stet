@@ -280,7 +280,7 @@ pub fn Book.decide(self, prepared: Prepared, today: time.Date) -> Decision {
     @entries.has(entry) and entry.document.draft == prepared.draft
   }
 
-  // An id that gets a number hides nothing, so it can't pass for another in the journal.
+  // An id that gets a number has nothing invisible to set it apart from another.
   claim if result is :number(document) { drafts.is_plain_id(document.draft.id()) }
 
   // A flawed draft gets no number, and doesn't wait for one.
