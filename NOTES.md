@@ -1,7 +1,7 @@
 # Notes
 
 ## Open questions
-None.
+- Which of `close`'s refusals apply to a month that's closed already? For now only the one for another worker's having the folder. The month is printed without asking the register or looking at the date.
 
 ## Rules that must always hold
 1. Every number in a series belongs to exactly one document or one recorded cancellation. None is skipped or used twice.
@@ -13,6 +13,8 @@ None.
 7. Nothing is numbered from a journal that lacks what the register has recorded.
 8. No new number goes to an id with an invisible character other than an inner plain space. Invisible means white space of any kind, or a character that shows nothing (Unicode's default ignorable ones).
 9. No new number goes to an invoice for a service more than three calendar years before the document's year. An invoice of any age can still be credited, at its own rate.
+10. What's printed for a closed month never changes, whatever is sent or closed later, and through any crash. So a month can't be closed while a number that would count in it or an earlier one is pending, and no new document is dated in a closed month.
+11. Every issued document counts in exactly one month, so an office's months add up to its journal's totals.
 
 ## Other rules
 - Any well-formed office code opens a series, even a mistyped one. There's no list of offices.
@@ -33,3 +35,6 @@ None.
 - If one office's batch can't be settled, the run stops for all offices, since they share the register.
 - The register can give each series' last record, and a run numbers and rejects nothing until it has. If the journal lacks one of those documents, or the register ends before a settled number, the run stops until the current copy is put back. `journal` doesn't ask the register, and prints an old copy as it is.
 - A lost journal isn't rebuilt from the register. All offices stay stopped.
+- A draft is rejected for a date in a closed month only if it would otherwise get a number. One with another fault is told of that fault.
+- `vat` lists a pending number as just `pending`, even if it's late, and doesn't list a cancelled one.
+- An office whose numbers are all cancelled or pending has numbers, so its months can be printed and closed. So can a month from before its first number.
