@@ -1,10 +1,7 @@
 // Lays out the journal for people: a table for each series, with a row for every number.
 import unicode
 import ./book { Book, Entry }
-import ./money { Amounts }
-
-// In cents. A year's documents can add up to more than any one may hold.
-data Totals { net: i128 = 0, vat: i128 = 0 }
+import ./totals { Totals, billed_net, billed_vat, change_from, euros, shows }
 
 const headings: List<Text> = [
   "Number", "Date", "Document", "Client", "Net", "VAT", "Total", "Running total", "Note",
@@ -15,25 +12,6 @@ const alignments: List<unicode.Align> = [:left, :left, :left, :left, :right, :ri
 // Every row is padded to a column's widest cell, so longer text is cut short there, and given in
 // full in the note.
 const max_cell_width = 80
-
-// In cents: the invoices that have been issued, less the credit notes.
-spec fn billed(entries: [Entry], part: fn(Amounts) -> Int) -> Int {
-  entries.sum(entry => match (entry.outcome, entry.document.draft) {
-    (some(:issued), :invoice(_)) => part(entry.document.amounts)
-    (some(:issued), :credit_note(_)) => -part(entry.document.amounts)
-    else => 0
-  })
-}
-
-spec fn billed_net(entries: [Entry]) -> Int { billed(entries, amounts => amounts.net.units) }
-spec fn billed_vat(entries: [Entry]) -> Int { billed(entries, amounts => amounts.vat.units) }
-
-// The cell has that many cents, as euros with two decimal places.
-spec fn shows(cell: Str, cents: Int) -> Bool {
-  size = if cents < 0 { -cents } else { cents }
-  digits = signed_decimal(size / 100) + ['.'] + zero_padded(size % 100, 2)
-  cell.bytes == if cents < 0 { ['-'] + digits } else { digits }
-}
 
 // The row has the entries' totals under Net, VAT and Total.
 spec fn shows_totals(row: [Text], entries: [Entry]) -> Bool {
@@ -91,7 +69,7 @@ fn series_rows(entries: [Entry], office_book: Book) -> List<List<Text>> {
     running.vat += change.vat
 
     document = entry.document
-    amounts = if entry.outcome is some(:issued) { change.cells() } else { ["", "", ""] }
+    amounts = if entry.outcome is some(:issued) { cells(change) } else { ["", "", ""] }
     rows.push(
       [document.full_number(), "{document.date}", fit(document.draft.title()), fit(document.client)]
         + amounts
@@ -99,20 +77,8 @@ fn series_rows(entries: [Entry], office_book: Book) -> List<List<Text>> {
     )
   }
 
-  rows.push(["Total", "", "", ""] + running.cells())
+  rows.push(["Total", "", "", ""] + cells(running))
   rows
-}
-
-// Only what has been issued counts, and a credit note counts against the total.
-fn change_from(entry: Entry) -> Totals {
-  if entry.outcome is not some(:issued) { return Totals {} }
-  sign = match entry.document.draft {
-    :invoice(_) => 1
-    :credit_note(_) => -1
-  }
-
-  amounts = entry.document.amounts
-  Totals { net: sign * amounts.net.units, vat: sign * amounts.vat.units }
 }
 
 fn fit(text: Str) -> Text { unicode.truncate(text, max_cell_width) }
@@ -138,11 +104,4 @@ fn explanation_of(entry: Entry, office_book: Book) -> Text {
   }
 }
 
-fn Totals.cells(self) -> List<Text> { [euros(@net), euros(@vat), euros(@net + @vat)] }
-
-fn euros(cents: i128) -> Text {
-  claim shows(result, cents)
-
-  (sign, size) = if cents < 0 { ("-", -cents) } else { ("", cents) }
-  "{sign}{size / 100}.{Int(size % 100).zero_pad(2)}"
-}
+fn cells(sum: Totals) -> List<Text> { [euros(sum.net), euros(sum.vat), euros(sum.net + sum.vat)] }
