@@ -1,6 +1,6 @@
 // One office's documents, in the order in which they were numbered. Every rule about numbers, dates
 // and credits is a claim on the Book.
-import time
+import time { YearMonth }
 import ./drafts { CreditNote, Draft, Flaw, Invoice, Label, Prepared }
 import ./money { Amount, Amounts, Euros, Percent }
 
@@ -28,6 +28,14 @@ pub type Outcome = issued | cancelled(reason: Text)
 
 // The outcome is none while the entry is pending.
 pub data Entry { document: Document, outcome: Outcome? = none }
+
+// Returns the month in whose VAT it counts, if it's issued.
+pub fn Entry.month(self) -> YearMonth {
+  match @document.draft {
+    :invoice(invoice) => invoice.service_date.year_month()
+    :credit_note(_) => @document.date.year_month()
+  }
+}
 
 data SeriesEnd { number: Size, date: time.Date }
 
@@ -227,6 +235,11 @@ pub fn Book.new(office: Str) -> Book {
 pub fn Book.pending(self) -> [Entry] { @entries[@settled_count..] }
 
 pub fn Book.find(self, id: Str) -> read Entry? { @entries[try @positions.get(id)] }
+
+// Returns the entries that count in the month, and the pending ones that would.
+pub fn Book.entries_in(self, month: YearMonth) -> List<Entry> {
+  @entries.filter(entry => entry.month() == month and entry.outcome is not some(:cancelled(_)))
+}
 
 // Returns the number and the date for a document that's made on `date`. If the clock has gone back,
 // the series keeps its last date.

@@ -1,24 +1,29 @@
 // docnum issue FOLDER [DRAFTS]
 // docnum journal FOLDER
+// docnum vat FOLDER OFFICE MONTH
 //
 // Connects the worker to its files, to the simulated register and to the user.
 import cli
 import error
 import io
-import time
+import time { YearMonth }
+import ./book { Book }
 import ./desks { BatchSize }
+import ./drafts { Office }
 import ./journal
 import ./register { Patience, Register, Tries }
 import ./report
 import ./simulated_register { Behavior, Chance, Clerk, Connection }
+import ./vat
 import ./worker { Connections }
 
 // Numbers notaries' invoices and credit notes in unbroken series.
 data Options { command: Command }
 
 type Command =
-  | issue(Issue)               // number drafts, and submit them to the simulated register
+  | issue(Issue)  // number drafts, and submit them to the simulated register
   | journal(folder: cli.File)  // print every series, with its running totals
+  | vat(folder: cli.File, office: Office, month: YearMonth)  // print a month's VAT, by rate
 
 type Timeout = Duration where it > 0s, "must be more than 0s"
 type Delay = Duration where it >= 0s, "must not be negative"
@@ -54,6 +59,15 @@ table Exit        | code: u8 {
   unsettled       | 3
 }
 
+type NotFound = journal | office(Text)
+
+fn NotFound.message(self) -> Text {
+  match self {
+    :journal => "there's no journal in that folder"
+    :office(code) => "{code} has no numbers in that folder"
+  }
+}
+
 fn issue(options: Issue) -> Exit {
   folder = options.folder.path()
   (saved, books) = journal.open(folder)
@@ -83,12 +97,22 @@ fn issue(options: Issue) -> Exit {
   exit
 }
 
-fn print_journal(folder: Path) -> Exit {
-  books = journal.load(folder) catch error.Error { cause: :missing, .. } {
-    return stop(:cannot_run, "there's no journal in that folder")
-  }
+fn load_books(folder: Path) -> Map<Text, Book> {
+  journal.load(folder) catch error.Error { cause: :missing, .. } { fail NotFound.journal }
+}
 
-  io.write_stdout(report.render(books))
+fn load_book(folder: Path, office: Str) -> Book {
+  var books = load_books(folder)
+  books.swap_remove(office) else fail NotFound.office(office)
+}
+
+fn print_journal(folder: Path) -> Exit {
+  io.write_stdout(report.render(load_books(folder)))
+  :done
+}
+
+fn print_vat(folder: Path, office: Str, month: YearMonth) -> Exit {
+  io.write_stdout(vat.render(load_book(folder, office), month))
   :done
 }
 
@@ -102,10 +126,12 @@ fn main() -> u8 {
   exit = match options.command {
     :issue(issue_options) => issue(issue_options)
     :journal(folder) => print_journal(folder.path())
+    :vat(folder, office, month) => print_vat(folder.path(), office, month)
   } catch failure {
     match failure {
       io.Error(e) => stop(:cannot_run, "{e}")
       error.Error(e) => stop(:cannot_run, e.operator_message())
+      NotFound(e) => stop(:cannot_run, e.message())
       register.Failure(e) => stop(:unsettled, e.message())
       worker.Interrupted(_) => stop(:unsettled, "the work was interrupted")
     }

@@ -17,6 +17,8 @@ pub table Invisible | text: Str {
 
 pub fn date(text: Str) -> time.Date { time.Date.read(text) else panic("not a date") }
 
+pub fn month(text: Str) -> time.YearMonth { time.YearMonth.parse(text) else panic("not a month") }
+
 pub fn invoice_line(
   id: Str,
   price: Str = "100",
@@ -35,6 +37,10 @@ pub fn credit_line(id: Str, invoice_id: Str, price: Str, office: Str = "TLN") ->
 fn items(price: Str) -> Text { `"items":[{"description":"Deed","price":` + price + "}]" }
 
 pub fn invoice(id: Str, price: Str = "100") -> Prepared { prepared(invoice_line(id, price)) }
+
+pub fn served(id: Str, service_date: Str, price: Str = "100") -> Prepared {
+  prepared(invoice_line(id, price).replace("2026-12-30", service_date))
+}
 
 pub fn credit(id: Str, invoice_id: Str, price: Str) -> Prepared {
   prepared(credit_line(id, invoice_id, price))
