@@ -1,5 +1,5 @@
-// One office's documents, in the order in which they were numbered. Every rule about numbers, dates
-// and credits is a claim on the Book.
+// One office's documents, in the order in which they were numbered. Every rule about numbers,
+// dates, credits and closed months is a claim on the Book.
 import time { YearMonth }
 import ./drafts { CreditNote, Draft, Flaw, Invoice, Label, Prepared }
 import ./money { Amount, Amounts, Euros, Percent }
@@ -26,14 +26,17 @@ pub fn Document.full_number(self) -> Text { "{@draft.office()}-{@date.year}-{@nu
 // What the register has recorded under a number.
 pub type Outcome = issued | cancelled(reason: Text)
 
-// The outcome is none while the entry is pending.
-pub data Entry { document: Document, outcome: Outcome? = none }
+pub data Entry {
+  document: Document,
+  outcome: Outcome? = none,     // It's none while the entry is pending.
+  late_for: YearMonth? = none,  // its service's month, if that was closed when it got its number
+}
 
 // Returns the month in whose VAT it counts, if it's issued.
 pub fn Entry.month(self) -> YearMonth {
   match @document.draft {
-    :invoice(invoice) => invoice.service_date.year_month()
-    :credit_note(_) => @document.date.year_month()
+    :invoice(invoice) if @late_for is none => invoice.service_date.year_month()
+    :invoice(_) | :credit_note(_) => @document.date.year_month()
   }
 }
 
@@ -46,6 +49,7 @@ pub type Book {
   positions: Map<Text, Size> = Map(),        // by the draft's id
   series_ends: Map<Int, SeriesEnd> = Map(),  // by year
   uncredited: Map<Text, Amounts> = Map(),    // by the invoice's id
+  last_closed: YearMonth? = none,
 }
   // It holds only its own office's documents.
   claim every entry in @entries { entry.document.draft.office() == @office }
@@ -212,6 +216,7 @@ pub type Rejection =
   | not_an_invoice(number: Text)
   | invoice_cancelled(number: Text)
   | more_than_invoice(left: Euros)
+  | month_closed(YearMonth)
 
 pub fn Rejection.message(self) -> Text {
   match self {
@@ -222,6 +227,7 @@ pub fn Rejection.message(self) -> Text {
     :not_an_invoice(number) => "it credits {number}, which isn't an invoice"
     :invoice_cancelled(number) => "its invoice {number} was cancelled"
     :more_than_invoice(left) => "its invoice has only {left} left to credit, before VAT"
+    :month_closed(month) => "its date would be in {month}, which is closed"
   }
 }
 
@@ -235,6 +241,10 @@ pub fn Book.new(office: Str) -> Book {
 pub fn Book.pending(self) -> [Entry] { @entries[@settled_count..] }
 
 pub fn Book.find(self, id: Str) -> read Entry? { @entries[try @positions.get(id)] }
+
+pub fn Book.is_closed(self, month: YearMonth) -> Bool {
+  @last_closed is some(last) and month <= last
+}
 
 // Returns the entries that count in the month, and the pending ones that would.
 pub fn Book.entries_in(self, month: YearMonth) -> List<Entry> {
@@ -321,10 +331,16 @@ pub fn Book.decide(self, prepared: Prepared, today: time.Date) -> Decision {
   }
 
   if prepared.flaw is some(flaw) { return :reject(:flawed(flaw)) }
-  match prepared.draft {
+  decision = match prepared.draft {
     :invoice(invoice) => @decide_invoice(invoice, prepared.net, today)
     :credit_note(note) => @decide_credit_note(note, prepared.net, today)
   }
+
+  if decision is :number(document) and @is_closed(document.date.year_month()) {
+    return :reject(:month_closed(document.date.year_month()))
+  }
+
+  decision
 }
 
 fn Book.decide_invoice(self, invoice: Invoice, net: Amount, today: time.Date) -> Decision {
@@ -381,7 +397,7 @@ fn Book.has_pending_credit(self, invoice_id: Str) -> Bool {
 // back from a file has to be tested. It may be older than the checks on flaws and on a service's
 // age, so those aren't made here.
 pub fn Book.can_add(self, document: Document) -> Bool {
-  if document.draft.office() != @office { return false }
+  if document.draft.office() != @office or @is_closed(document.date.year_month()) { return false }
 
   next = @next_in_series(document.date)
   if document.number != next.number or document.date != next.date { return false }
@@ -408,10 +424,19 @@ fn Book.can_credit(self, note: CreditNote, document: Document) -> Bool {
     and document.amounts.vat <= left.vat
 }
 
+// Returns the month of an invoice's service, if it's closed.
+fn Book.missed_month(self, draft: Draft) -> YearMonth? {
+  :invoice(invoice) = draft else return none
+  month = invoice.service_date.year_month()
+  if @is_closed(month) { month } else { none }
+}
+
 pub fn Book.add(edit self, document: Document) {
   proved require @can_add(document)
-  claim @entries == old @entries + [Entry { document }]
+  claim @entries
+    == old @entries + [Entry { document, late_for: (old self).missed_month(document.draft) }]
 
+  late_for = @missed_month(document.draft)
   match document.draft {
     :invoice(invoice) => @uncredited[invoice.id] = document.amounts
     :credit_note(note) => {
@@ -423,7 +448,7 @@ pub fn Book.add(edit self, document: Document) {
 
   @series_ends[document.date.year] = SeriesEnd { number: document.number, date: document.date }
   @positions[document.draft.id()] = @entries.size
-  @entries.push(Entry { document })
+  @entries.push(Entry { document, late_for })
 
   // A new invoice starts with no credit notes.
   prove if document.draft is :invoice(invoice) {
@@ -448,4 +473,16 @@ pub fn Book.settle(edit self, outcome: Outcome) {
   }
 
   @settled_count += 1
+}
+
+// Returns a pending entry that would count in the month or an earlier one.
+pub fn Book.pending_through(self, month: YearMonth) -> read Entry? {
+  @pending().first_where(entry => entry.month() <= month)
+}
+
+// Closes the month and every earlier one.
+pub fn Book.close(edit self, month: YearMonth) {
+  proved require @pending_through(month) is none
+
+  if not @is_closed(month) { @last_closed = month }
 }

@@ -1,4 +1,4 @@
-import ./samples { credit, date, invoice }
+import ./samples { credit, date, invoice, month, served }
 
 // Adds the draft if it may be numbered, and describes what happened.
 fn Book.offer(edit self, prepared: Prepared, today: Str = "2027-01-08") -> Text {
@@ -136,4 +136,49 @@ test "a recent service is billed, but not with a slip in its decade or century" 
   line = samples.invoice_line("a").replace("2026-12-30", "{retyped}-01-01")
   decision = Book.new("TLN").decide(samples.prepared(line), date("{year}-12-31"))
   expect (decision is :number(_)) == (retyped == typed)
+}
+
+test "closing a month closes the earlier ones, and never opens a later one" {
+  var book = book_with_invoice()
+  book.close(month("2027-01"))
+  book.close(month("2026-11"))
+  expect book.is_closed(month(each("0000-01", "2026-12", "2027-01")))
+  expect not book.is_closed(month("2027-02"))
+}
+
+test "nothing is dated in a closed month, and other rejections and repeats are as before" {
+  var book = book_with_invoice()
+  :number(earlier) = book.decide(invoice("b"), date("2027-01-31")) else panic("it's good")
+  book.close(month("2027-01"))
+  expect not book.can_add(earlier)
+  for draft in [invoice("b"), credit("c", "a", "10")] {
+    expect book.offer(draft, "2027-01-31") == "its date would be in 2027-01, which is closed"
+  }
+
+  expect book.offer(invoice("b"), "2026-12-31") == "its date would be in 2026-12, which is closed"
+  expect book.offer(credit("c", "a", "10"), "2026-12-31")
+    == "its date would be in 2027-01, which is closed"
+  expect book.offer(invoice("b"), "2026-12-29") == "its service date is in the future"
+  expect book.offer(invoice("a")) == "repeats TLN-2027-00001"
+  expect book.offer(credit("c", "a", "10"), "2027-02-01") == "TLN-2027-00002 2027-02-01 12.40"
+}
+
+test "a document that takes an open date from its series or its invoice is accepted" {
+  var book = Book.new("TLN")
+  _ = book.offer(invoice("a"), "2027-02-03")
+  book.settle(:issued)
+  book.close(month("2027-01"))
+  expect book.offer(invoice("b"), "2027-01-15") == "TLN-2027-00002 2027-02-03 124.00"
+  expect book.offer(credit("c", "a", "10"), "2026-12-31") == "TLN-2027-00003 2027-02-03 12.40"
+}
+
+test "a pending number holds up the month where it would count, and the later ones" {
+  var book = Book.new("TLN")
+  book.close(month("2026-10"))
+  _ = book.offer(served("late", "2026-10-31"))
+  expect book.pending_through(month("2026-12")) is none
+  expect book.pending_through(month("2027-01"))?.document.number == 1
+
+  _ = book.offer(served("in time", "2026-11-01"))
+  expect book.pending_through(month(each("2026-11", "2026-12")))?.document.number == 2
 }

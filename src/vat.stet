@@ -6,7 +6,8 @@ import ./totals { Totals, change_from, euros }
 
 pub fn render(office_book: Book, month: YearMonth) -> Text {
   entries = office_book.entries_in(month)
-  lines = ["{office_book.office} {month}: open"]
+  state = if office_book.is_closed(month) { "closed" } else { "open" }
+  lines = ["{office_book.office} {month}: {state}"]
     + by_number(entries).map(entry => document_line(entry))
     + rates_in(entries).map(rate => rate_line(entries, rate))
     + ["total: {describe(add_up(entries))}"]
@@ -21,7 +22,9 @@ fn by_number(entries: [Entry]) -> List<Entry> {
 fn document_line(entry: Entry) -> Text {
   document = entry.document
   if entry.outcome is none { return "{document.full_number()}, pending" }
-  "{document.full_number()}, {document.vat_percent}%, {describe(change_from(entry))}"
+
+  ending = if entry.late_for is some(month) { ", late for {month}" } else { "" }
+  "{document.full_number()}, {document.vat_percent}%, {describe(change_from(entry))}{ending}"
 }
 
 // Returns the issued documents' rates, highest first.

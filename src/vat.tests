@@ -75,3 +75,26 @@ test "a month's sum can be larger than 64 bits" {
   expect render(tallinn, month("2026-12"))
     .ends_with("total: net 100000000000000000.00, VAT 24000000000000000.00\n")
 }
+
+test "an invoice is late only if its month was closed when it got its number" {
+  var tallinn = Book.new("TLN")
+  tallinn.record(invoice("a"), "2027-01-04")
+  tallinn.close(month("2026-12"))
+  tallinn.record(invoice("b", "80"), "2027-02-01")
+  tallinn.record(invoice("c"), "2027-02-01", none)
+  expect render(tallinn, month("2026-12")) == """
+    TLN 2026-12: closed
+    TLN-2027-00001, 24%, net 100.00, VAT 24.00
+    at 24%: net 100.00, VAT 24.00
+    total: net 100.00, VAT 24.00
+
+    """
+  expect render(tallinn, month("2027-02")) == """
+    TLN 2027-02: open
+    TLN-2027-00002, 24%, net 80.00, VAT 19.20, late for 2026-12
+    TLN-2027-00003, pending
+    at 24%: net 80.00, VAT 19.20
+    total: net 80.00, VAT 19.20
+
+    """
+}
