@@ -1,13 +1,18 @@
 // Saves what happens to numbers, and rebuilds the offices' books from it.
 import bytes { Bytes }
+import time { YearMonth }
 import server/wal
 import ./book { Book, Document, Outcome }
 
 const log_name = "journal"
 
 // A batch is saved as `numbered` before the register hears of it. So after a crash, the journal
-// knows every number that the register might hold.
-pub type Event = numbered(Document) | settled(office: Text, Outcome)
+// knows every number that the register might hold. The order of events says which invoices are
+// late.
+pub type Event =
+  | numbered(Document)
+  | settled(office: Text, Outcome)
+  | closed(office: Text, YearMonth)
 
 // Events that are saved together, or not at all.
 data Page { events: List<Event> }
@@ -57,6 +62,11 @@ fn replay(edit books: Map<Text, Book>, saved: [u8]) -> Bool {
         edit office_book = books.get(office) else return false
         if office_book.pending().is_empty() { return false }
         office_book.settle(outcome)
+      }
+      :closed(office, month) => {
+        edit office_book = books.get(office) else return false
+        if office_book.pending_through(month) is not none { return false }
+        office_book.close(month)
       }
     }
   }

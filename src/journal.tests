@@ -34,8 +34,30 @@ test "a journal that breaks a rule isn't used" {
     :numbered(document("a", 2)),
     :settled("TLN", :issued),
     :settled("TRT", :issued),
+    :closed("TRT", samples.month("2026-12")),
   )
   save_all([:numbered(document("a", 1)), :settled("TLN", :issued), bad])
   expect load("books") fails _
   expect open("books") fails _
+}
+
+test "a closing comes back, and only the invoices after it are late" {
+  december = samples.month("2026-12")
+  save_all([
+    :numbered(document("a", 1)),
+    :settled("TLN", :issued),
+    :closed("TLN", december),
+    :numbered(document("b", 2)),
+  ])
+  books = load("books")
+  expect books["TLN"].is_closed(december)
+  expect books["TLN"].entries.map(entry => entry.late_for) == [none, december]
+}
+
+test "a journal in which a closed month could change isn't used" {
+  (numbered, closed): (Event, Event) =
+    (:numbered(document("b", 2)), :closed("TLN", samples.month("2027-01")))
+  (first, second) = each((numbered, closed), (closed, numbered))
+  save_all([:numbered(document("a", 1)), :settled("TLN", :issued), first, second])
+  expect load("books") fails _
 }
