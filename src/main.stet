@@ -1,6 +1,7 @@
 // docnum issue FOLDER [DRAFTS]
 // docnum journal FOLDER
 // docnum vat FOLDER OFFICE MONTH
+// docnum close FOLDER OFFICE MONTH
 //
 // Connects the worker to its files, to the simulated register and to the user.
 import cli
@@ -8,6 +9,7 @@ import error
 import io
 import time { YearMonth }
 import ./book { Book }
+import ./closing
 import ./desks { BatchSize }
 import ./drafts { Office }
 import ./journal
@@ -24,6 +26,7 @@ type Command =
   | issue(Issue)  // number drafts, and submit them to the simulated register
   | journal(folder: cli.File)  // print every series, with its running totals
   | vat(folder: cli.File, office: Office, month: YearMonth)  // print a month's VAT, by rate
+  | close(Close)  // close a month and all before it, for good, and print its VAT
 
 type Timeout = Duration where it > 0s, "must be more than 0s"
 type Delay = Duration where it >= 0s, "must not be negative"
@@ -42,6 +45,18 @@ data Issue {
   seed: u64 = 0,                  // simulation: chooses which calls go wrong
 }
 
+data Close {
+  folder: cli.File,       // where the journal and the simulated register are kept
+  office: Office,         // the office's code
+  month: YearMonth,       // such as 2026-12
+  timeout: Timeout = 1s,  // how long to wait for the register's answer
+  tries: Tries = 20,      // stop after this many calls in a row get nowhere
+  today: time.Date?,      // use this date in place of today's in Estonia
+  delay: Delay = 10ms,    // simulation: how long the register takes to answer
+  silence: Chance = 0,    // simulation: the percentage of calls that get no answer
+  seed: u64 = 0,          // simulation: chooses which calls go wrong
+}
+
 Options is cli.Cli { command as "COMMAND" }
 
 Issue is cli.Cli {
@@ -50,6 +65,14 @@ Issue is cli.Cli {
   today as "--today DATE",
   silence as "--silence PERCENT",
   refuse as "--refuse CLIENT"
+}
+
+Close is cli.Cli {
+  folder as "FOLDER",
+  office as "OFFICE",
+  month as "MONTH",
+  today as "--today DATE",
+  silence as "--silence PERCENT"
 }
 
 table Exit        | code: u8 {
@@ -116,6 +139,29 @@ fn print_vat(folder: Path, office: Str, month: YearMonth) -> Exit {
   :done
 }
 
+fn close_month(options: Close) -> Exit {
+  (folder, office, month) = (options.folder.path(), options.office, options.month)
+
+  // Opening a journal creates or rewrites its files, which a mistyped folder or office mustn't do.
+  _ = load_book(folder, office)
+
+  var (saved, books) = journal.open(folder)
+  if not books.has(office) { fail NotFound.office(office) }
+  if not books[office].is_closed(month) {
+    behavior = Behavior { silence_percent: options.silence, seed: options.seed }
+    patience = Patience { timeout: options.timeout, tries: options.tries }
+    today = options.today else worker.today_in_estonia()
+    with Clerk = simulated_register.open(folder, behavior) {
+      with Register = Connection { delay: options.delay } {
+        closing.close(edit saved, edit books, office, month, today, patience)
+      }
+    }
+  }
+
+  io.write_stdout(vat.render(books[office], month))
+  :done
+}
+
 fn stop(exit: Exit, message: Str) -> Exit {
   io.print_error("docnum: {message}")
   exit
@@ -127,11 +173,15 @@ fn main() -> u8 {
     :issue(issue_options) => issue(issue_options)
     :journal(folder) => print_journal(folder.path())
     :vat(folder, office, month) => print_vat(folder.path(), office, month)
+    :close(close_options) => close_month(close_options) catch register.Failure.out_of_reach {
+      stop(:unsettled, "the register doesn't answer, so nothing was closed")
+    }
   } catch failure {
     match failure {
       io.Error(e) => stop(:cannot_run, "{e}")
       error.Error(e) => stop(:cannot_run, e.operator_message())
       NotFound(e) => stop(:cannot_run, e.message())
+      closing.Refusal(e) => stop(:needs_attention, e.message())
       register.Failure(e) => stop(:unsettled, e.message())
       worker.Interrupted(_) => stop(:unsettled, "the work was interrupted")
     }

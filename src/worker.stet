@@ -102,6 +102,8 @@ pub fn run<E>(
   })
 }
 
+pub fn today_in_estonia() -> time.Date { estonia.to_local(Clock.now()).date }
+
 fn send<T: Owned>(to: fn(take queue.Request<T>) -> queue.Response<T>, take item: T) {
   if not queue.put(to, item) { fail Interrupted {} }
 }
@@ -139,7 +141,7 @@ spec fn are_noted(batches: [Batch], events: [Event]) -> Bool {
 fn Coordinator.number_batches(edit self, settings: Settings) -> List<Batch> {
   claim are_noted(result, @unsaved)
 
-  today = settings.today else estonia.to_local(Clock.now()).date
+  today = settings.today else today_in_estonia()
   var batches = List<Batch>()
   while @batches_out < settings.connections
       and @desks.next_batch(today, settings.batch_size) is some(batch) {
