@@ -1,5 +1,6 @@
 // Saves what happens to numbers, and rebuilds the offices' books from it.
 import bytes { Bytes }
+import io
 import time { YearMonth }
 import server/wal
 import ./book { Book, Document, Outcome }
@@ -38,6 +39,12 @@ pub fn load(folder: Path) -> Map<Text, Book> {
   var books = Map<Text, Book>()
   wal.read(folder, log_name, page => replay(edit books, page))
   books
+}
+
+// Returns once all that has been read is on disk. A writer that's killed before its sync leaves
+// events that can be read, and that a power cut would still undo.
+pub fn sync(folder: Path) {
+  for file in 0..2 { io.sync("{folder}/{log_name}.{file}") }
 }
 
 // Returns once the events are on disk.

@@ -134,8 +134,9 @@ fn print_journal(folder: Path) -> Exit {
   :done
 }
 
-fn print_vat(folder: Path, office: Str, month: YearMonth) -> Exit {
-  io.write_stdout(vat.render(load_book(folder, office), month))
+fn print_vat(folder: Path, office_book: Book, month: YearMonth) -> Exit {
+  if office_book.is_closed(month) { journal.sync(folder) }
+  io.write_stdout(vat.render(office_book, month))
   :done
 }
 
@@ -158,8 +159,7 @@ fn close_month(options: Close) -> Exit {
     }
   }
 
-  io.write_stdout(vat.render(books[office], month))
-  :done
+  print_vat(folder, books[office], month)
 }
 
 fn stop(exit: Exit, message: Str) -> Exit {
@@ -172,7 +172,7 @@ fn main() -> u8 {
   exit = match options.command {
     :issue(issue_options) => issue(issue_options)
     :journal(folder) => print_journal(folder.path())
-    :vat(folder, office, month) => print_vat(folder.path(), office, month)
+    :vat(folder, office, month) => print_vat(folder.path(), load_book(folder.path(), office), month)
     :close(close_options) => close_month(close_options) catch register.Failure.out_of_reach {
       stop(:unsettled, "the register doesn't answer, so nothing was closed")
     }

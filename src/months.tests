@@ -1,5 +1,8 @@
 // Runs the commands for a month's VAT on a simulated machine, whose date is 2027-03-01.
-import server/scenarios { CommandResult, becomes_true, main_host, run_command, start_command }
+import server/scenarios {
+  CommandResult, becomes_true, check_all_or_nothing, check_concurrent, main_host, power_loss,
+  run_command, start_command,
+}
 import ./backups { Kept, back_up }
 import ./main
 import ./samples { credit_line, invoice_line }
@@ -201,5 +204,54 @@ test "a declared month stays as it was, and what comes later counts in the next"
       == refusal(1, "2027-01 hasn't ended")
     expect run_command("vat books TLN1 2027-01") == CommandResult { stdout: january }
     expect run_command("vat books TLN1 2026-12") == CommandResult { stdout: declared }
+  })
+}
+
+test "a closing is saved whole or not at all" with scenarios {
+  set_time_limit(120s)
+  with_invoice(() => {
+    // A power cut can drop the padding that ends the register's log, so `issue` checks that log.
+    check_all_or_nothing(
+      "close books TLN 2026-12",
+      reads: ["vat books TLN 2026-12", "journal books", "issue books"],
+      ignored_files: ["books/register.0", "books/register.1"],
+    )
+  })
+}
+
+test "a month that was printed as closed stays so, even if the closing crashed" with scenarios {
+  set_time_limit(120s)
+  command = each("vat", "close")
+  with_invoice(() => {
+    first = simulate(() => run_command("close books TLN 2026-12"))
+    seen = run_command("{command} books TLN 2026-12")
+    power_loss()
+    expect run_command("issue books", input: invoice_line("b")).exit_code == 0
+    if first.stdout != "" or seen != december("open") {
+      expect seen.exit_code == 0 and seen.stdout == december("closed").stdout
+      expect run_command("vat books TLN 2026-12") == december("closed")
+    }
+  })
+}
+
+test "vat doesn't show a closing that a power cut can undo" with scenarios {
+  with_invoice(() => {
+    killed = simulate(replay: "crash(Disk.sync, 3)", () => run_command("close books TLN 2026-12"))
+    expect killed.stdout == "" and run_command("vat books TLN 2026-12") == december("closed")
+    power_loss()
+    expect run_command("vat books TLN 2026-12") == december("closed")
+  })
+}
+
+test "an invoice that's sent during a closing is either in the month or late" with scenarios {
+  set_time_limit(120s)
+  with_invoice(() => {
+    check_concurrent(
+      "close books TLN 2026-12",
+      each("issue books", "close books TLN 2027-01"),
+      reads: ["vat books TLN 2026-12", "vat books TLN 2027-01", "vat books TLN 2027-03"],
+      busy: ["busy"],
+      second_input: invoice_line("b"),
+    )
   })
 }
