@@ -20,6 +20,7 @@ table Day   | date: Str {
   year_end  | "2026-12-31"
   new_year  | "2027-01-01"
   day_after | "2027-01-02"
+  february  | "2027-02-01"
 }
 
 table Shape       | client: Str | service_date: Str {
@@ -28,6 +29,7 @@ table Shape       | client: Str | service_date: Str {
   at_an_old_rate  | "Jaan"      | "2025-06-30"
   maybe_too_early | "Mari"      | "2026-12-31"
   maybe_too_old   | "Mari"      | "2023-12-31"
+  in_january      | "Jaan"      | "2027-01-01"
 }
 
 // A credit note has an id of its own, unless it takes one that other drafts may have.
@@ -195,6 +197,53 @@ test "a restored journal or register is used only if it lacks no number, and doe
     }
 
     history.check_run(next, seed)
+    check_journal(history.model, history.told)
+  })
+}
+
+// These are all the months in which a run's documents can count.
+table Month | text: Str {
+  oldest    | "2023-12"
+  older     | "2025-06"
+  december  | "2026-12"
+  january   | "2027-01"
+  february  | "2027-02"
+}
+
+// A run, and then an attempt to close a month.
+data Round { run: Run, office: Office, month: Month, day: Day }
+type Rounds = List<Round> where it.size <= 4
+
+fn History.check_closing(edit self, round: Round) {
+  (office, month) = (round.office.name.upper_ascii(), round.month.text)
+  ran = run_command("close books {office} {month} --today {round.day.date} --silence 40")
+  expect ran.exit_code == @model.close(office, month, round.day.date)
+  expect ran.stdout == if ran.exit_code == 0 { @expected_vat(office, month) } else { "" }
+}
+
+fn History.expected_vat(self, office: Str, month: Str) -> Text {
+  @model.vat(office, month, @told).join("\n") + "\n"
+}
+
+test "each month has the model's VAT, and a closed one never changes" (rounds: Rounds, seed: u8)
+    with scenarios {
+  set_time_limit(120s)
+  scenarios.run(main.main, autostart: false, () => {
+    var history = History {}, declared = Map<(Text, Month), Text>()
+    for round in rounds {
+      history.check_run(round.run, seed)
+      history.check_closing(round)
+      for office in ["TLN", "TRT"].filter(code => history.model.has_numbers(code)) {
+        for month in Month.all {
+          printed = run_command("vat books {office} {month.text}").stdout
+          expect printed == history.expected_vat(office, month.text)
+          if printed.contains("closed") {
+            expect declared.get_or_insert((office, month), printed) == printed
+          }
+        }
+      }
+    }
+
     check_journal(history.model, history.told)
   })
 }

@@ -25,6 +25,7 @@ pub data Numbered {
   net: Int,
   vat: Int,
   is_cancelled: Bool = false,
+  counts_in: Text = "",
 }
 
 pub fn Numbered.series(self) -> Text { "{@sample.office}-{@date[..4]}" }
@@ -38,7 +39,9 @@ fn vat_on(cents: Int, percent: Int) -> Int { (cents * percent + 50) / 100 }
 // The date of a run, and the clients and ids that the register refuses in it.
 pub data Conditions { today: Text, refused: List<Text> }
 
-pub data Model { numbered: List<Numbered> = [] }
+data Closing { office: Text, month: Text }
+
+pub data Model { numbered: List<Numbered> = [], closings: List<Closing> = [] }
 
 // Returns what becomes of each draft, as `verdicts_in` words it.
 pub fn Model.run(edit self, drafts: [Sample], conditions: Conditions) -> List<Text> {
@@ -68,8 +71,15 @@ fn Model.take_in(edit self, sample: Sample, line: Int, conditions: Conditions) -
   }
 
   document = @document_for(sample, conditions.today) else return "rejected line {line}"
+  if @is_closed(sample.office, document.date[..7]) { return "rejected line {line}" }
+
+  counts_in = match sample.kind {
+    :invoice(_, served) if not @is_closed(sample.office, served[..7]) => served[..7]
+    else => document.date[..7]
+  }
+
   is_cancelled = conditions.refused.has(document.client) or conditions.refused.has(sample.id)
-  @numbered.push(Numbered { ..document, is_cancelled })
+  @numbered.push(Numbered { ..document, is_cancelled, counts_in })
   if is_cancelled {
     return "cancelled {document.series()}, {sample.title()}: "
       + "the register refused it: it doesn't know the client {document.client}"
@@ -131,6 +141,55 @@ fn Model.document_for(self, sample: Sample, today: Str) -> Numbered? {
 fn Model.date_from(self, office: Str, day: Str) -> Text {
   series = @numbered.filter(one => one.series() == "{office}-{day[..4]}")
   (series.map(one => one.date) + [Text(day)]).sorted()[series.size]
+}
+
+fn Model.is_closed(self, office: Str, month: Str) -> Bool {
+  @closings.any(closing => closing.office == office and closing.month >= month)
+}
+
+// Returns the exit code.
+pub fn Model.close(edit self, office: Str, month: Str, today: Str) -> Int {
+  if not @has_numbers(office) { return 2 }
+  if not @is_closed(office, month) and today <= "{month}-31" { return 1 }
+  @closings.push(Closing { office, month })
+  0
+}
+
+pub fn Model.has_numbers(self, office: Str) -> Bool {
+  @numbered.any(one => one.sample.office == office)
+}
+
+// Returns the lines of a month's VAT. Each document has the number that the user was told.
+pub fn Model.vat(self, office: Str, month: Str, told: [Text]) -> List<Text> {
+  counted = @numbered.filter(
+    one => one.sample.office == office and one.counts_in == month and not one.is_cancelled
+  )
+  var lines: List<Text> = [
+    "{office} {month}: {if @is_closed(office, month) { "closed" } else { "open" }}",
+  ]
+  lines.append(counted.map(one => vat_line(one, told)).sorted())
+  for percent in [24, 22, 20] {
+    at_rate = counted.filter(one => one.percent == percent)
+    if not at_rate.is_empty() { lines.push("at {percent}%: {sums(at_rate)}") }
+  }
+
+  lines + ["total: {sums(counted)}"]
+}
+
+fn vat_line(one: Numbered, told: [Text]) -> Text {
+  message = told.first_where(
+    line => line.starts_with("issued {one.series()}-") and line.contains(", {one.sample.title()},")
+  ) else panic("the user wasn't told of {one.sample.title()}")
+  ending = match one.sample.kind {
+    :invoice(_, served) if served[..7] != one.counts_in => ", late for {served[..7]}"
+    else => ""
+  }
+
+  "{message.cut(',').0.trim_prefix("issued ")}, {one.percent}%, {sums([one])}{ending}"
+}
+
+fn sums(documents: [Numbered]) -> Text {
+  "net {euros(documents.sum(one => one.net))}, VAT {euros(documents.sum(one => one.vat))}"
 }
 
 // Returns the program's messages, in sorted order. It leaves out each number's place in its series
