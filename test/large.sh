@@ -1,6 +1,6 @@
 #!/bin/sh
 # Kills the built program, $PROGRAM, partway through 100,000 drafts for 90 offices, runs it again,
-# and audits the printed journal. It runs in an empty folder.
+# audits the printed journal, and closes a month. It runs in an empty folder.
 set -eu
 
 # Each invoice is for 100.00, and comes between two credit notes for 60.00. One of those fits.
@@ -60,3 +60,16 @@ awk '
 ' journal > audit
 
 echo '33000 invoices, 33000 credit notes, 334 cancelled, 0 pending, 1636800.00' | diff - audit
+
+# Office N1 has 371 invoices, and a credit note on each.
+"$PROGRAM" close books N1 2027-01 --today 2027-02-01 > declared
+[ "$(grep -c '^N1-' declared)" = 742 ]
+[ "$(tail -1 declared)" = 'total: net 14840.00, VAT 3561.60' ]
+
+# All the invoices are then sent to that office under new ids, and are late.
+sed -n '/"type":"invoice"/s/"office":"N[0-9]*","id":"/"office":"N1","id":"new-/p' drafts > late
+"$PROGRAM" issue books late --today 2027-02-01 --batch 1000 > third
+"$PROGRAM" vat books N1 2027-01 | diff - declared
+"$PROGRAM" vat books N1 2027-02 > february
+[ "$(grep -c ', late for 2027-01$' february)" = 33334 ]
+[ "$(tail -1 february)" = 'total: net 3333400.00, VAT 800016.00' ]
