@@ -106,13 +106,30 @@ pub type Book {
     }
   }
 
-  // A document never changes once it has a number, and nor does an outcome.
+  // A document never changes once it has a number, and nor does its month or its outcome.
   claim every method {
     (old @entries).size <= @entries.size and every at, entry in old @entries {
       @entries[at].document == entry.document
+        and @entries[at].late_for == entry.late_for
         and (entry.outcome is none or @entries[at].outcome == entry.outcome)
     }
   }
+
+  // Nothing is pending in a closed month.
+  claim every entry in @entries {
+    if @last_closed is some(last) and entry.outcome is none { entry.month() > last }
+  }
+
+  // A closed month stays closed, and keeps just the entries that it had.
+  claim every method {
+    every month: YearMonth {
+      if (old self).is_closed(month) {
+        @is_closed(month) and counted_in(@entries, month) == counted_in(old @entries, month)
+      }
+    }
+  }
+
+  claim every method except [close] { @last_closed == old @last_closed }
 
   // The private fields agree with the entries.
   claim @settled_count <= @entries.size
@@ -148,6 +165,10 @@ spec fn passes_checks(document: Document) -> Bool {
 
 spec fn count_in_year(entries: [Entry], year: Int) -> Int {
   entries.count(entry => entry.document.date.year == year)
+}
+
+pub spec fn counted_in(entries: [Entry], month: YearMonth) -> [Entry] {
+  entries.filter(entry => entry.month() == month and entry.outcome is not some(:cancelled(_)))
 }
 
 spec fn in_date_order(earlier: time.Date, later: time.Date) -> Bool {
@@ -248,6 +269,8 @@ pub fn Book.is_closed(self, month: YearMonth) -> Bool {
 
 // Returns the entries that count in the month, and the pending ones that would.
 pub fn Book.entries_in(self, month: YearMonth) -> List<Entry> {
+  claim result == counted_in(@entries, month)
+
   @entries.filter(entry => entry.month() == month and entry.outcome is not some(:cancelled(_)))
 }
 
@@ -309,8 +332,22 @@ pub fn Book.decide(self, prepared: Prepared, today: time.Date) -> Decision {
   // A flawed draft gets no number, and doesn't wait for one.
   claim if prepared.flaw is not none { result is :repeat(_) | :reject(_) }
 
-  // A good draft isn't turned away.
-  claim if @find(prepared.draft.id()) is none and prepared.flaw is none {
+  // A closing turns a draft away only if today, its series and its invoice give it no open date.
+  claim if result is :reject(:month_closed(month)) {
+    @is_closed(month) and today.year_month() <= month and every entry in @entries {
+      if entry.document.date.year == month.year
+          or (prepared.draft is :credit_note(note) and note.invoice == entry.document.draft.id()) {
+        entry.document.date.year_month() <= month
+      }
+    }
+  }
+
+  claim if result is :number(document) { not @is_closed(document.date.year_month()) }
+
+  // A good draft isn't turned away otherwise.
+  claim if @find(prepared.draft.id()) is none
+      and prepared.flaw is none
+      and result is not :reject(:month_closed(_)) {
     match prepared.draft {
       :invoice(invoice) => invoice.service_date > today
         or today.year - invoice.service_date.year > 3
@@ -436,6 +473,13 @@ pub fn Book.add(edit self, document: Document) {
   claim @entries
     == old @entries + [Entry { document, late_for: (old self).missed_month(document.draft) }]
 
+  // An invoice counts in its service's month if that's open, and all else in the month of its date.
+  claim @entries[@entries.size - 1].month() == match document.draft {
+    :invoice(invoice) if not @is_closed(invoice.service_date.year_month()) =>
+      invoice.service_date.year_month()
+    else => document.date.year_month()
+  }
+
   late_for = @missed_month(document.draft)
   match document.draft {
     :invoice(invoice) => @uncredited[invoice.id] = document.amounts
@@ -460,7 +504,7 @@ pub fn Book.add(edit self, document: Document) {
 pub fn Book.settle(edit self, outcome: Outcome) {
   require not @pending().is_empty()
   claim @entries == (old @entries).with_item_at(old @settled_count, Entry {
-    document: (old @entries)[old @settled_count].document,
+    ..(old @entries)[old @settled_count],
     outcome,
   })
 
@@ -477,12 +521,23 @@ pub fn Book.settle(edit self, outcome: Outcome) {
 
 // Returns a pending entry that would count in the month or an earlier one.
 pub fn Book.pending_through(self, month: YearMonth) -> read Entry? {
+  claim if result is some(entry) {
+    @entries.has(entry) and entry.outcome is none and entry.month() <= month
+  } else {
+    every entry in @entries { entry.outcome is not none or entry.month() > month }
+  }
+
   @pending().first_where(entry => entry.month() <= month)
 }
 
 // Closes the month and every earlier one.
 pub fn Book.close(edit self, month: YearMonth) {
   proved require @pending_through(month) is none
+  claim every other: YearMonth {
+    @is_closed(other) == (other <= month or (old self).is_closed(other))
+  }
+
+  claim @entries == old @entries
 
   if not @is_closed(month) { @last_closed = month }
 }

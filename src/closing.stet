@@ -25,6 +25,17 @@ pub fn close(
 ) {
   require books.has(office)
 
+  // It saves just this closing, and only if the month is over and the register agrees.
+  claim before Journal.save(_, events) {
+    events == [:closed(office, month)]
+      and month.last_day() < today
+      and any agreement.check_with_register(checked, _) returned _ { identical(checked, old books) }
+  }
+
+  // What it saves can be read back: no pending number would count in a month that it closes.
+  claim before Journal.save(_, _) { (old books)[office].pending_through(month) is none }
+  claim if succeeds { Journal.save returned _ and books[office].is_closed(month) }
+
   // An old copy of the journal may lack some of the month's documents.
   agreement.check_with_register(books, patience)
   if today.year_month() <= month { fail Refusal.not_ended(month) }

@@ -180,11 +180,12 @@ fn Desk.hold(edit self, invoice_id: Str, take note: Arrival, edit reservations: 
 
 // The office's book has the record's document, with the record's outcome.
 pub spec fn Desks.has_settled(self, office: Str, record: Record) -> Bool {
-  @by_office.get(office) is some(desk) and desk.book.entries.has(entry_of(record))
+  @by_office.get(office) is some(desk)
+    and any entry in desk.book.entries { is_entry_for(entry, record) }
 }
 
-spec fn entry_of(record: Record) -> Entry {
-  Entry { document: record.document, outcome: record.outcome }
+spec fn is_entry_for(entry: Entry, record: Record) -> Bool {
+  entry.document == record.document and entry.outcome == record.outcome
 }
 
 // Ends the office's batch, with a record for each of its documents.
@@ -205,17 +206,17 @@ fn enter_outcomes(edit office_book: Book, records: [Record]) {
 
   // Each pending entry gets its own record's outcome, and no other entry changes.
   spec first = (old office_book).entries.size - records.size
-  claim office_book.entries
-    == (old office_book).entries[..first] + records.map(record => entry_of(record))
+  claim office_book.entries.size == (old office_book).entries.size
+  claim office_book.entries[..first] == (old office_book).entries[..first]
+  claim every at, record in records { is_entry_for(office_book.entries[first + at], record) }
   claim office_book.office == (old office_book).office
 
   for done, record in records {
     invariant office_book.office == (old office_book).office
     invariant office_book.pending() == (old office_book).pending()[done..]
-    invariant office_book.entries
-      == (old office_book).entries[..first]
-        + records[..done].map(one => entry_of(one))
-        + office_book.pending()
+    invariant office_book.entries.size == (old office_book).entries.size
+    invariant office_book.entries[..first] == (old office_book).entries[..first]
+    invariant every at in 0..done { is_entry_for(office_book.entries[first + at], records[at]) }
 
     office_book.settle(record.outcome)
   }
