@@ -212,10 +212,7 @@ fn enter_outcomes(edit office_book: Book, records: [Record]) {
   claim office_book.office == (old office_book).office
 
   for done, record in records {
-    invariant office_book.office == (old office_book).office
     invariant office_book.pending() == (old office_book).pending()[done..]
-    invariant office_book.entries.size == (old office_book).entries.size
-    invariant office_book.entries[..first] == (old office_book).entries[..first]
     invariant every at in 0..done { is_entry_for(office_book.entries[first + at], records[at]) }
 
     office_book.settle(record.outcome)
@@ -237,11 +234,7 @@ fn Desk.wake(edit self, records: [Record]) {
 
   // These arrived before all that are ready, so they keep their place.
   woken.sort_by_int(arrival => arrival.line)
-  while woken.pop() is some(arrival) {
-    invariant every note in woken { note.is_for(@book.office) }
-
-    @ready.push_front(arrival)
-  }
+  while woken.pop() is some(arrival) { @ready.push_front(arrival) }
 }
 
 fn notice_of(record: Record) -> Notice {

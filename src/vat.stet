@@ -41,7 +41,6 @@ pub proof fn months_add_up(entries: [Entry], months: [YearMonth]) {
     earlier = entries[..entries.size - 1]
     months_add_up(earlier, months)
     entry_adds_to_its_month(earlier, last, months)
-    prove identical(entries, earlier + [last])
   }
 }
 
