@@ -1,7 +1,7 @@
 // One office's documents, in the order in which they were numbered. Every rule about numbers,
 // dates, credits and closed months is a claim on the Book.
 import time { YearMonth }
-import ./drafts { CreditNote, Draft, Flaw, Invoice, Label, Prepared }
+import ./drafts { Draft, Flaw, Invoice, Label, Prepared }
 import ./money { Amount, Amounts, Euros, Percent }
 
 part proofs/book
@@ -96,7 +96,7 @@ pub type Book {
   // A credit note comes after its invoice, which the register has recorded, and has the same client
   // and rate.
   claim every at, entry in @entries {
-    if entry.document.draft is :credit_note(note) {
+    if entry.document.draft.credit() is some(note) {
       @positions.get(note.invoice) is some(position)
         and position < at
         and is_issued_invoice(@entries[position], note.invoice)
@@ -181,7 +181,7 @@ spec fn is_issued_invoice(entry: Entry, id: Str) -> Bool {
 
 // A pending credit note counts, since the register may have recorded it.
 spec fn counts_against(entry: Entry, invoice_id: Str) -> Bool {
-  entry.document.draft is :credit_note(note)
+  entry.document.draft.credit() is some(note)
     and note.invoice == invoice_id
     and entry.outcome is not some(:cancelled(_))
 }
@@ -308,7 +308,7 @@ pub fn Book.decide(self, prepared: Prepared, today: time.Date) -> Decision {
 
   // A credit note keeps the VAT on the rest of its invoice right. One for all the rest gives back
   // all the VAT that's left.
-  claim if result is :number(document) and document.draft is :credit_note(note) {
+  claim if result is :number(document) and document.draft.credit() is some(note) {
     every entry in @entries {
       if is_issued_invoice(entry, note.invoice)
           and (has_right_vat_left(@entries, entry.document)
@@ -336,7 +336,7 @@ pub fn Book.decide(self, prepared: Prepared, today: time.Date) -> Decision {
   claim if result is :reject(:month_closed(month)) {
     @is_closed(month) and today.year_month() <= month and every entry in @entries {
       if entry.document.date.year == month.year
-          or (prepared.draft is :credit_note(note) and note.invoice == entry.document.draft.id()) {
+          or (prepared.draft.credit() is some(note) and note.invoice == entry.document.draft.id()) {
         entry.document.date.year_month() <= month
       }
     }
@@ -370,7 +370,7 @@ pub fn Book.decide(self, prepared: Prepared, today: time.Date) -> Decision {
   if prepared.flaw is some(flaw) { return :reject(:flawed(flaw)) }
   decision = match prepared.draft {
     :invoice(invoice) => @decide_invoice(invoice, prepared.net, today)
-    :credit_note(note) => @decide_credit_note(note, prepared.net, today)
+    :credit_note(note) => @decide_credit_note(prepared, note.invoice, today)
   }
 
   if decision is :number(document) and @is_closed(document.date.year_month()) {
@@ -398,20 +398,20 @@ fn Book.decide_invoice(self, invoice: Invoice, net: Amount, today: time.Date) ->
   })
 }
 
-fn Book.decide_credit_note(self, note: CreditNote, net: Amount, today: time.Date) -> Decision {
-  entry = @find(note.invoice) else return :wait(note.invoice)
+fn Book.decide_credit_note(self, note: Prepared, invoice_id: Str, today: time.Date) -> Decision {
+  entry = @find(invoice_id) else return :wait(invoice_id)
   invoice = entry.document
   if invoice.draft is not :invoice(_) { return :reject(:not_an_invoice(invoice.full_number())) }
   match entry.outcome {
-    none => return :wait(note.invoice)
+    none => return :wait(invoice_id)
     some(:cancelled(_)) => return :reject(:invoice_cancelled(invoice.full_number()))
     some(:issued) => {}
   }
 
-  left = @uncredited[note.invoice]
-  if net > left.net {
+  left = @uncredited[invoice_id]
+  if note.net > left.net {
     // It might fit after all, if a pending credit note is cancelled.
-    if @has_pending_credit(note.invoice) { return :wait(note.invoice) }
+    if @has_pending_credit(invoice_id) { return :wait(invoice_id) }
     return :reject(:more_than_invoice(left.net))
   }
 
@@ -419,15 +419,16 @@ fn Book.decide_credit_note(self, note: CreditNote, net: Amount, today: time.Date
   :number(Document {
     number: next.number,
     date: next.date,
-    draft: :credit_note(note),
+    draft: note.draft,
     client: invoice.client,
     vat_percent: invoice.vat_percent,
-    amounts: money.credit_from(left, net, invoice.vat_percent),
+    amounts: money.credit_from(left, note.net, invoice.vat_percent),
   })
 }
 
 fn Book.has_pending_credit(self, invoice_id: Str) -> Bool {
-  @pending().any(entry => entry.document.draft is :credit_note(note) and note.invoice == invoice_id)
+  @pending()
+    .any(entry => entry.document.draft.credit() is some(note) and note.invoice == invoice_id)
 }
 
 // Returns whether the document may come next. All that `decide` numbers does, and one that's read
@@ -445,13 +446,13 @@ pub fn Book.can_add(self, document: Document) -> Bool {
     :invoice(invoice) => invoice.service_date <= document.date
       and document.client == invoice.client
       and document.amounts == money.with_vat(document.amounts.net, document.vat_percent)
-    :credit_note(note) => @can_credit(note, document)
+    :credit_note(note) => @can_credit(note.invoice, document)
   }
 }
 
-fn Book.can_credit(self, note: CreditNote, document: Document) -> Bool {
-  entry = @find(note.invoice) else return false
-  left = @uncredited.get(note.invoice) else return false
+fn Book.can_credit(self, invoice_id: Str, document: Document) -> Bool {
+  entry = @find(invoice_id) else return false
+  left = @uncredited.get(invoice_id) else return false
   entry.document.draft is :invoice(_)
     and entry.outcome is some(:issued)
     and entry.document.date <= document.date
@@ -481,13 +482,12 @@ pub fn Book.add(edit self, document: Document) {
   }
 
   late_for = @missed_month(document.draft)
-  match document.draft {
-    :invoice(invoice) => @uncredited[invoice.id] = document.amounts
-    :credit_note(note) => {
-      edit left = @uncredited[note.invoice]
-      left.net -= document.amounts.net
-      left.vat -= document.amounts.vat
-    }
+  if document.draft.credit() is some(note) {
+    edit left = @uncredited[note.invoice]
+    left.net -= document.amounts.net
+    left.vat -= document.amounts.vat
+  } else {
+    @uncredited[document.draft.id()] = document.amounts
   }
 
   @series_ends[document.date.year] = SeriesEnd { number: document.number, date: document.date }
@@ -510,7 +510,7 @@ pub fn Book.settle(edit self, outcome: Outcome) {
 
   edit entry = @entries[@settled_count]
   entry.outcome = outcome
-  if outcome is :cancelled(_) and entry.document.draft is :credit_note(note) {
+  if outcome is :cancelled(_) and entry.document.draft.credit() is some(note) {
     edit left = @uncredited[note.invoice]
     left.net += entry.document.amounts.net
     left.vat += entry.document.amounts.vat

@@ -111,7 +111,7 @@ type Reservations { invoice_by_id: Map<Text, Text> = Map() }
 // A credit note on the same invoice is no threat, since it waits behind the one that has the id.
 fn Reservations.are_threatened_by(self, draft: Draft) -> Bool {
   invoice_id = @invoice_by_id.get(draft.id()) else return false
-  not (draft is :credit_note(note) and note.invoice == invoice_id)
+  not (draft.credit() is some(note) and note.invoice == invoice_id)
 }
 
 fn Desk.number_drafts(edit self, today: time.Date, size: BatchSize, edit told: List<Notice>) {
@@ -128,8 +128,8 @@ fn Desk.number_drafts(edit self, today: time.Date, size: BatchSize, edit told: L
     if @threatens(reservations, arrival.prepared.draft) { return @ready.push_front(arrival) }
 
     // An invoice's credit notes keep their order, so timing can't decide which of them fit.
-    if arrival.prepared.draft is :credit_note(note) and @waiting.has(note.invoice) {
-      @hold(copy note.invoice, arrival, edit reservations)
+    if arrival.prepared.draft.credit() is some(note) and @waiting.has(note.invoice) {
+      @hold(Text(note.invoice), arrival, edit reservations)
       continue
     }
 
@@ -137,7 +137,7 @@ fn Desk.number_drafts(edit self, today: time.Date, size: BatchSize, edit told: L
       :number(document) => {
         // Which way a credit note's VAT rounds depends on the invoice's other rounded ones, and
         // one in this batch may yet be cancelled.
-        if document.draft is :credit_note(note)
+        if document.draft.credit() is some(note)
             and money.needs_rounding(document.amounts.net, document.vat_percent) {
           if rounded_invoices.has(note.invoice) {
             @hold(note.invoice, arrival, edit reservations)
@@ -229,7 +229,7 @@ fn Desk.wake(edit self, records: [Record]) {
 
     draft = record.document.draft
     woken.append(@stop_waiting(draft.id()))
-    if draft is :credit_note(note) { woken.append(@stop_waiting(note.invoice)) }
+    if draft.credit() is some(note) { woken.append(@stop_waiting(note.invoice)) }
   }
 
   // These arrived before all that are ready, so they keep their place.

@@ -91,6 +91,16 @@ pub fn Draft.items(self) -> [Item] {
   }
 }
 
+// Which invoice a draft credits, by its id, and why.
+pub data Credit { invoice: Str, reason: Str }
+
+pub fn Draft.credit(self) -> Credit? {
+  match self {
+    :invoice(_) => none
+    :credit_note(note) => Credit { invoice: note.invoice, reason: note.reason }
+  }
+}
+
 spec fn exact_sum(items: [Item]) -> Euros { items.sum(item => item.price * item.quantity) }
 
 // A draft's fee is the sum of its items, which has to be more than nothing.
@@ -152,7 +162,7 @@ fn calculate(take draft: Draft) -> Prepared {
 // A credit note's `invoice` is left out, so that an invoice with a flawed id can still be credited.
 fn find_flaw(draft: Draft) -> Flaw? {
   if draft is :invoice(invoice) and is_blank(invoice.client) { return :blank_client }
-  if draft is :credit_note(note) and is_blank(note.reason) { return :blank_reason }
+  if draft.credit() is some(note) and is_blank(note.reason) { return :blank_reason }
   if is_blank(draft.id()) { return :blank_id }
   if draft.items().any(item => is_blank(item.description)) { return :blank_description }
   if hides_characters(draft.id()) { return :look_alike_id }

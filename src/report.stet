@@ -93,11 +93,11 @@ fn note_on(entry: Entry, office_book: Book) -> Text {
 }
 
 fn explanation_of(entry: Entry, office_book: Book) -> Text {
-  match (entry.outcome, entry.document.draft) {
+  match (entry.outcome, entry.document.draft.credit()) {
     (none, _) => "PENDING: the register hasn't confirmed it"
     (some(:cancelled(reason)), _) => "CANCELLED: {reason}"
-    (some(:issued), :invoice(_)) => ""
-    (some(:issued), :credit_note(note)) => {
+    (some(:issued), none) => ""
+    (some(:issued), some(note)) => {
       invoice = office_book.find(note.invoice) else panic("a credit note follows its invoice")
       "credits {invoice.document.full_number()}: {note.reason}"
     }
