@@ -36,7 +36,7 @@ pub data Entry {
 pub fn Entry.month(self) -> YearMonth {
   match @document.draft {
     :invoice(invoice) if @late_for is none => invoice.service_date.year_month()
-    :invoice(_) | :credit_note(_) => @document.date.year_month()
+    :invoice(_) | :credit_note(_) | :reversal(_) => @document.date.year_month()
   }
 }
 
@@ -285,7 +285,9 @@ fn Book.next_in_series(self, date: time.Date) -> SeriesEnd {
 pub fn Book.decide(self, prepared: Prepared, today: time.Date) -> Decision {
   proved require prepared.draft.office() == @office
   claim if result is :number(document) {
-    @can_add(document) and document.draft == prepared.draft and document.amounts.net == prepared.net
+    @can_add(document)
+      and document.draft == prepared.draft
+      and (prepared.draft is :reversal(_) or document.amounts.net == prepared.net)
   }
 
   // It's dated today, unless its series or its invoice has a later date already. So a service date
@@ -312,7 +314,7 @@ pub fn Book.decide(self, prepared: Prepared, today: time.Date) -> Decision {
     every entry in @entries {
       if is_issued_invoice(entry, note.invoice)
           and (has_right_vat_left(@entries, entry.document)
-            or credited_net(@entries, note.invoice) + prepared.net.units
+            or credited_net(@entries, note.invoice) + document.amounts.net.units
               == entry.document.amounts.net.units) {
         has_right_vat_left(@entries + [Entry { document }], entry.document)
       }
@@ -359,6 +361,12 @@ pub fn Book.decide(self, prepared: Prepared, today: time.Date) -> Decision {
           result is :number(_)
         }
       }
+      :reversal(reversal) => every entry in @entries {
+        if is_issued_invoice(entry, reversal.invoice)
+            and credited_net(@entries, reversal.invoice) == 0 {
+          result is :number(_)
+        }
+      }
     }
   }
 
@@ -371,6 +379,7 @@ pub fn Book.decide(self, prepared: Prepared, today: time.Date) -> Decision {
   decision = match prepared.draft {
     :invoice(invoice) => @decide_invoice(invoice, prepared.net, today)
     :credit_note(note) => @decide_credit_note(prepared, note.invoice, today)
+    :reversal(reversal) => @decide_credit_note(prepared, reversal.invoice, today)
   }
 
   if decision is :number(document) and @is_closed(document.date.year_month()) {
@@ -408,8 +417,9 @@ fn Book.decide_credit_note(self, note: Prepared, invoice_id: Str, today: time.Da
     some(:issued) => {}
   }
 
+  net = if note.draft is :reversal(_) { invoice.amounts.net } else { note.net }
   left = @uncredited[invoice_id]
-  if note.net > left.net {
+  if net > left.net {
     // It might fit after all, if a pending credit note is cancelled.
     if @has_pending_credit(invoice_id) { return :wait(invoice_id) }
     return :reject(:more_than_invoice(left.net))
@@ -422,7 +432,7 @@ fn Book.decide_credit_note(self, note: Prepared, invoice_id: Str, today: time.Da
     draft: note.draft,
     client: invoice.client,
     vat_percent: invoice.vat_percent,
-    amounts: money.credit_from(left, note.net, invoice.vat_percent),
+    amounts: money.credit_from(left, net, invoice.vat_percent),
   })
 }
 
@@ -440,13 +450,14 @@ pub fn Book.can_add(self, document: Document) -> Bool {
   next = @next_in_series(document.date)
   if document.number != next.number or document.date != next.date { return false }
   if @positions.has(document.draft.id()) { return false }
-  if not document.draft.adds_up_to(document.amounts.net) { return false }
+  if not document.draft.allows_fee(document.amounts.net) { return false }
 
   match document.draft {
     :invoice(invoice) => invoice.service_date <= document.date
       and document.client == invoice.client
       and document.amounts == money.with_vat(document.amounts.net, document.vat_percent)
     :credit_note(note) => @can_credit(note.invoice, document)
+    :reversal(reversal) => @can_credit(reversal.invoice, document)
   }
 }
 
@@ -460,6 +471,7 @@ fn Book.can_credit(self, invoice_id: Str, document: Document) -> Bool {
     and entry.document.vat_percent == document.vat_percent
     and document.amounts.net <= left.net
     and document.amounts.vat <= left.vat
+    and (document.draft is not :reversal(_) or document.amounts == entry.document.amounts)
 }
 
 // Returns the month of an invoice's service, if it's closed.

@@ -1,4 +1,4 @@
-import ./samples { credit, date, invoice, month, served }
+import ./samples { credit, date, invoice, month, reversal, served }
 
 // Adds the draft if it may be numbered, and describes what happened.
 fn Book.offer(edit self, prepared: Prepared, today: Str = "2027-01-08") -> Text {
@@ -181,4 +181,61 @@ test "a pending number holds up the month where it would count, and the later on
 
   _ = book.offer(served("in time", "2026-11-01"))
   expect book.pending_through(month(each("2026-11", "2026-12")))?.document.number == 2
+}
+
+test "a reversal waits for its invoice, and gives back just what that charged" {
+  var book = Book.new("TLN")
+  expect book.offer(reversal("r", "a")) == "waits for a"
+  :number(billed) = book.decide(invoice("a"), date("2027-01-08")) else panic("it's good")
+
+  // It was issued before a rate was corrected.
+  book.add(Document { ..billed, vat_percent: 22, amounts: Amounts { net: 100, vat: 22 } })
+  expect book.offer(reversal("r", "a")) == "waits for a"
+  book.settle(:issued)
+  expect book.offer(reversal("r", "a"), each("2026-12-31", "2027-01-08"))
+    == "TLN-2027-00002 2027-01-08 122.00"
+}
+
+test "an invoice of any age can be reversed, though not on a date in a closed month" {
+  var book = Book.new("TLN")
+  _ = book.offer(served("a", "2009-06-30"), "2009-06-30")
+  book.settle(:issued)
+  book.close(month("2026-12"))
+  expect book.offer(reversal("r", "a"), "2026-12-31")
+    == "its date would be in 2026-12, which is closed"
+  expect book.offer(reversal("r", "a")) == "TLN-2027-00001 2027-01-08 118.00"
+}
+
+test "a cancelled invoice can't be reversed" {
+  var book = Book.new("TLN")
+  _ = book.offer(invoice("a"))
+  book.settle(:cancelled("refused"))
+  expect book.offer(reversal("r", "a")) == "its invoice TLN-2027-00001 was cancelled"
+}
+
+test "a reversal and another credit on its invoice never both stand" {
+  (first, second, left): (Prepared, Prepared, Str) = each(
+    (credit("x", "a", "0.01"), reversal("y", "a"), "99.99"),
+    (credit("x", "a", "100"), reversal("y", "a"), "0.00"),
+    (reversal("x", "a"), reversal("y", "a"), "0.00"),
+    (reversal("x", "a"), credit("y", "a", "100"), "0.00"),
+  )
+  var book = book_with_invoice()
+  _ = book.offer(first)
+  expect book.offer(second) == "waits for a"
+
+  var refused = copy book
+  refused.settle(:cancelled("refused"))
+  expect refused.offer(second) == "TLN-2027-00003 2027-01-08 124.00"
+
+  book.settle(:issued)
+  expect book.offer(second) == "its invoice has only {left} left to credit, before VAT"
+}
+
+test "a reversal that leaves something owed can't be added" {
+  book = book_with_invoice()
+  :number(whole) = book.decide(reversal("r", "a"), date("2027-01-08")) else panic("it's good")
+  expect book.can_add(whole)
+  expect not book.can_add(Document { ..whole, amounts: Amounts { net: 99.99, vat: 24 } })
+  expect not book.can_add(Document { ..whole, amounts: Amounts { net: 100, vat: 23.99 } })
 }

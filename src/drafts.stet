@@ -26,7 +26,10 @@ pub data Invoice {
 // `invoice` is the id of the invoice's draft, since its number may not exist yet.
 pub data CreditNote { office: Office, id: Label, invoice: Label, reason: Label, items: List<Item> }
 
-pub type Draft = invoice(Invoice) | credit_note(CreditNote)
+// A credit note for all of an invoice. It has no items, since its amounts are the invoice's.
+pub data Reversal { office: Office, id: Label, invoice: Label, reason: Label }
+
+pub type Draft = invoice(Invoice) | credit_note(CreditNote) | reversal(Reversal)
 
 pub Draft is Json { tag = :member("type") }
 
@@ -42,7 +45,7 @@ pub table Flaw      | message: Str {
 
 // A draft that a book could hold, and the sum of its items.
 pub type Prepared { pub readonly draft: Draft, pub readonly net: Amount, pub readonly flaw: Flaw? }
-  claim is_fee_for(@draft, @net)
+  claim @draft is :reversal(_) or is_fee_for(@draft, @net)
   claim (@flaw is none) == (has_visible_texts(@draft) and is_plain_id(@draft.id()))
 
 pub type Problem = unreadable(Text) | no_amount | too_large
@@ -67,6 +70,7 @@ pub fn Draft.office(self) -> Str {
   match self {
     :invoice(invoice) => invoice.office
     :credit_note(note) => note.office
+    :reversal(reversal) => reversal.office
   }
 }
 
@@ -74,13 +78,14 @@ pub fn Draft.id(self) -> Str {
   match self {
     :invoice(invoice) => invoice.id
     :credit_note(note) => note.id
+    :reversal(reversal) => reversal.id
   }
 }
 
 pub fn Draft.title(self) -> Text {
   match self {
     :invoice(invoice) => "invoice {invoice.id}"
-    :credit_note(note) => "credit note {note.id}"
+    :credit_note(_) | :reversal(_) => "credit note {@id()}"
   }
 }
 
@@ -88,6 +93,7 @@ pub fn Draft.items(self) -> [Item] {
   match self {
     :invoice(invoice) => invoice.items
     :credit_note(note) => note.items
+    :reversal(_) => []
   }
 }
 
@@ -98,14 +104,16 @@ pub fn Draft.credit(self) -> Credit? {
   match self {
     :invoice(_) => none
     :credit_note(note) => Credit { invoice: note.invoice, reason: note.reason }
+    :reversal(reversal) => Credit { invoice: reversal.invoice, reason: reversal.reason }
   }
 }
 
 spec fn exact_sum(items: [Item]) -> Euros { items.sum(item => item.price * item.quantity) }
 
-// A draft's fee is the sum of its items, which has to be more than nothing.
+// A draft's fee is the sum of its items, which has to be more than nothing. A reversal's comes from
+// its invoice, which only the book can check.
 pub spec fn is_fee_for(draft: Draft, net: Amount) -> Bool {
-  net > 0 and net == exact_sum(draft.items())
+  net > 0 and (draft is :reversal(_) or net == exact_sum(draft.items()))
 }
 
 spec fn is_seen(char: Char) -> Bool { not (char.is_space() or unicode.is_default_ignorable(char)) }
@@ -120,6 +128,7 @@ spec fn has_visible_texts(draft: Draft) -> Bool {
     and match draft {
       :invoice(invoice) => shows_something(invoice.client)
       :credit_note(note) => shows_something(note.reason)
+      :reversal(reversal) => shows_something(reversal.reason)
     }
 }
 
@@ -130,10 +139,10 @@ pub spec fn is_plain_id(id: Str) -> Bool {
 }
 
 // Checks a fee that was saved with its draft.
-pub fn Draft.adds_up_to(self, net: Amount) -> Bool {
+pub fn Draft.allows_fee(self, net: Amount) -> Bool {
   claim result == is_fee_for(self, net)
 
-  net > 0 and (add_up(@items()) catch _ { return false }) == net
+  net > 0 and (self is :reversal(_) or (add_up(@items()) catch _ { return false }) == net)
 }
 
 fn add_up(items: [Item]) -> Amount {
@@ -150,12 +159,16 @@ fn add_up(items: [Item]) -> Amount {
   sum
 }
 
+spec fn can_be_held(draft: Draft) -> Bool {
+  draft is :reversal(_) or 0 < exact_sum(draft.items()) <= money.max_amount
+}
+
 fn calculate(take draft: Draft) -> Prepared {
   claim if succeeds { result.draft == old draft }
-  claim succeeds == (0 < exact_sum((old draft).items()) <= money.max_amount)
+  claim succeeds == can_be_held(old draft)
 
   net = add_up(draft.items())
-  if net == 0 { fail Problem.no_amount }
+  if net == 0 and draft is not :reversal(_) { fail Problem.no_amount }
   Prepared { flaw: find_flaw(draft), draft, net }
 }
 
@@ -190,9 +203,7 @@ pub fn prepare(line: [u8]) -> Prepared {
 
   // It turns away only what no book can hold, so a draft that has a number can be found to repeat.
   claim if fails {
-    every json.decode_strict<Draft>(_) returned draft {
-      not (0 < exact_sum(draft.items()) <= money.max_amount)
-    }
+    every json.decode_strict<Draft>(_) returned draft { not can_be_held(draft) }
   }
 
   draft = json.decode_strict<Draft>(line) catch e {

@@ -3,6 +3,9 @@ import ./samples { Invisible }
 const invoice_line = `{"type":"invoice","office":"TLN1","id":"a","client":"Jüri Õun","service_date":"2027-01-05","items":[{"description":"Deed","price":120.50},{"description":"Copy","price":3.19,"quantity":2}]}`
 const credit_line = `{"type":"credit_note","office":"TLN1","id":"b","invoice":"a","reason":"One copy too many","items":[{"description":"Copy","price":3.19}]}`
 
+const reversal_line =
+  `{"type":"reversal","office":"TLN1","id":"b","invoice":"a","reason":"Wrong client"}`
+
 test "a draft's items are added up" {
   expect prepare(invoice_line).net == 126.88
   expect prepare(credit_line).net == 3.19
@@ -25,7 +28,7 @@ test problem_after {
   "120.50", "120.505"                              => `"items[0].price": must have at most 2 digits after the point`
   `"quantity":2`, `"quantity":0`                   => `"items[1].quantity": must be at least 1`
   "quantity", "quantiy"                            => `"items[1]": quantiy isn't allowed here. Did you mean quantity?`
-  `"invoice"`, `"receipt"`                         => `"type": must be invoice or credit_note`
+  `"invoice"`, `"receipt"`                         => `"type": must be invoice, credit_note or reversal`
   "]}", "]"                                        => `must be JSON, but ends too soon`
   "120.50", "999999999999993.62"                   => "nothing"
   "120.50", "999999999999993.63"                   => "its items add up to more than 1000000000000000.00"
@@ -37,6 +40,21 @@ test "a draft for nothing is refused" {
   expect prepare(
     credit_line.replace(`{"description":"Copy","price":3.19}`, "")
   ) fails Problem.no_amount
+}
+
+fn problem_in_reversal(was: Str, now: Str) -> Text { problem_in(reversal_line.replace(was, now)) }
+
+test problem_in_reversal {
+  `"a"`, `"a "`                  => "nothing"
+  "}", `,"items":[{"description":"Copy","price":3.19}]}` => `the name at column 83 isn't allowed here`
+  "}", `,"items":[]}`            => `the name at column 83 isn't allowed here`
+  "}", `,"items":null}`          => `the name at column 83 isn't allowed here`
+  "}", `,"client":"Mari"}`       => `the name at column 83 isn't allowed here`
+  `"office":"TLN1",`, ""         => `"office": is needed`
+  `"id":"b",`, ""                => `"id": is needed`
+  `"invoice":"a",`, ""           => `"invoice": is needed`
+  `,"reason":"Wrong client"`, "" => `"reason": is needed`
+  "reversal", "credit_note"      => `"items": is needed`
 }
 
 test "a client that's only a zero-width space is blank" {
@@ -56,6 +74,8 @@ test "each text that a draft supplies needs something visible, and all but an id
     (credit_line, `"b"`),
     (credit_line, `"One copy too many"`),
     (credit_line, `"Copy"`),
+    (reversal_line, `"b"`),
+    (reversal_line, `"Wrong client"`),
   )
   blank = padding.map(one => one.text).join("")
   expect problem_in(line.replace(was, "\"{blank}\"")).contains("must not be blank")
@@ -68,7 +88,8 @@ test "each text that a draft supplies needs something visible, and all but an id
 type Gap = List<Invisible> where it.size <= 2
 
 test "an id may have plain spaces inside it, and nothing else that's invisible" (gap: Gap) {
-  (line, was): (Str, Str) = each((invoice_line, `"a"`), (credit_line, `"b"`))
+  (line, was): (Str, Str) =
+    each((invoice_line, `"a"`), (credit_line, `"b"`), (reversal_line, `"b"`))
   (before, after): (Str, Str) = each(("", "Õ1"), ("Õ", "1"), ("Õ1", ""))
   id = "{before}{gap.map(one => one.text).join("")}{after}"
   is_allowed = gap.is_empty() or (after == "1" and gap.all(one => one is :space))

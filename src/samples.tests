@@ -34,6 +34,11 @@ pub fn credit_line(id: Str, invoice_id: Str, price: Str, office: Str = "TLN") ->
     + "\"office\":\"{office}\",\"id\":\"{id}\",\"invoice\":\"{invoice_id}\",{items(price)}}\n"
 }
 
+pub fn reversal_line(id: Str, invoice_id: Str, office: Str = "TLN") -> Text {
+  `{"type":"reversal","reason":"Wrong client",`
+    + "\"office\":\"{office}\",\"id\":\"{id}\",\"invoice\":\"{invoice_id}\"}\n"
+}
+
 fn items(price: Str) -> Text { `"items":[{"description":"Deed","price":` + price + "}]" }
 
 pub fn invoice(id: Str, price: Str = "100") -> Prepared { prepared(invoice_line(id, price)) }
@@ -45,6 +50,8 @@ pub fn served(id: Str, service_date: Str, price: Str = "100") -> Prepared {
 pub fn credit(id: Str, invoice_id: Str, price: Str) -> Prepared {
   prepared(credit_line(id, invoice_id, price))
 }
+
+pub fn reversal(id: Str, invoice_id: Str) -> Prepared { prepared(reversal_line(id, invoice_id)) }
 
 pub fn prepared(line: Str) -> Prepared {
   drafts.prepare(line) catch problem { panic("a bad sample: {problem.message()}") }

@@ -9,7 +9,7 @@ pub data Totals { net: i128 = 0, vat: i128 = 0 }
 spec fn billed(entries: [Entry], part: fn(Amounts) -> Int) -> Int {
   entries.sum(entry => match (entry.outcome, entry.document.draft) {
     (some(:issued), :invoice(_)) => part(entry.document.amounts)
-    (some(:issued), :credit_note(_)) => -part(entry.document.amounts)
+    (some(:issued), :credit_note(_) | :reversal(_)) => -part(entry.document.amounts)
     else => 0
   })
 }
@@ -29,7 +29,7 @@ pub fn change_from(entry: Entry) -> Totals {
   if entry.outcome is not some(:issued) { return Totals {} }
   sign = match entry.document.draft {
     :invoice(_) => 1
-    :credit_note(_) => -1
+    :credit_note(_) | :reversal(_) => -1
   }
 
   amounts = entry.document.amounts
