@@ -32,8 +32,8 @@ table Shape       | client: Str | service_date: Str {
   in_january      | "Jaan"      | "2027-01-01"
 }
 
-// A credit note has an id of its own, unless it takes one that other drafts may have.
-type Kind = invoice(Shape) | credit_note | credit_note_named(Id)
+// A credit note or a reversal has an id of its own, unless it takes one that other drafts may have.
+type Kind = invoice(Shape) | credit_note | credit_note_named(Id) | reversal(Id?)
 data Choice { office: Office, invoice: Id, cents: Cents, kind: Kind }
 type Choices = List<Choice> where it.size <= 16
 
@@ -54,9 +54,11 @@ fn Choice.sample(self, own_id: Str) -> Sample {
     :invoice(shape) => (@invoice.text, :invoice(shape.client, shape.service_date))
     :credit_note => (own_id, :credit_note(@invoice.text))
     :credit_note_named(name) => (name.text, :credit_note(@invoice.text))
+    :reversal(name) => (name?.text else own_id, :reversal(@invoice.text))
   }
 
-  Sample { office: @office.name.upper_ascii(), id, cents: @cents, kind }
+  cents = if kind is :reversal(_) { 0 } else { @cents }
+  Sample { office: @office.name.upper_ascii(), id, cents, kind }
 }
 
 // Returns a row's cells from Date to Running total, without the blank ones.

@@ -1,19 +1,32 @@
 // A plain model of the rules. It takes one draft at a time, and uses none of the program's code.
-import ./samples { credit_line, invoice_line }
+import ./samples { credit_line, invoice_line, reversal_line }
 
+// A reversal's `cents` is 0.
 pub data Sample { office: Text = "TLN", id: Text, cents: Int, kind: Kind }
-pub type Kind = invoice(client: Text, service_date: Text) | credit_note(invoice: Text)
+
+pub type Kind =
+  | invoice(client: Text, service_date: Text)
+  | credit_note(invoice: Text)
+  | reversal(invoice: Text)
 
 pub fn Sample.line(self) -> Text {
   match @kind {
     :invoice(client, service_date) =>
       invoice_line(@id, euros(@cents), @office, client).replace("2026-12-30", service_date)
     :credit_note(invoice) => credit_line(@id, invoice, euros(@cents), @office)
+    :reversal(invoice) => reversal_line(@id, invoice, @office)
+  }
+}
+
+fn Sample.credited_id(self) -> Text? {
+  match @kind {
+    :invoice(_, _) => none
+    :credit_note(id) | :reversal(id) => id
   }
 }
 
 pub fn Sample.title(self) -> Text {
-  if @kind is :credit_note(_) { "credit note {@id}" } else { "invoice {@id}" }
+  if @kind is :invoice(_, _) { "invoice {@id}" } else { "credit note {@id}" }
 }
 
 // A credit note's amounts are negative.
@@ -62,7 +75,7 @@ fn Model.find(self, office: Str, id: Str) -> Numbered? {
 }
 
 fn Model.lacks_invoice(self, sample: Sample) -> Bool {
-  sample.kind is :credit_note(invoice) and @find(sample.office, invoice) is none
+  sample.credited_id() is some(invoice) and @find(sample.office, invoice) is none
 }
 
 fn Model.take_in(edit self, sample: Sample, line: Int, conditions: Conditions) -> Text {
@@ -91,7 +104,8 @@ fn Model.take_in(edit self, sample: Sample, line: Int, conditions: Conditions) -
 // Returns none if the draft fails its checks.
 fn Model.document_for(self, sample: Sample, today: Str) -> Numbered? {
   // A plain space is the only invisible character that the samples have.
-  if sample.cents == 0 or sample.id != sample.id.trim() { return none }
+  if sample.id != sample.id.trim() { return none }
+  if sample.cents == 0 and sample.kind is not :reversal(_) { return none }
   match sample.kind {
     :invoice(client, service_date) => {
       date = @date_from(sample.office, today)
@@ -115,14 +129,20 @@ fn Model.document_for(self, sample: Sample, today: Str) -> Numbered? {
         vat: vat_on(sample.cents, percent),
       }
     }
-    :credit_note(id) => {
+    :credit_note(id) | :reversal(id) => {
       invoice = try @find(sample.office, id)
       left = invoice.net + @numbered.sum(one => {
-        is_on_it = one.sample.office == sample.office and one.sample.kind == sample.kind
+        is_on_it = one.sample.office == sample.office and one.sample.credited_id() == id
         if is_on_it and not one.is_cancelled { one.net } else { 0 }
       })
 
-      if invoice.sample.kind is :credit_note(_) or invoice.is_cancelled or sample.cents > left {
+      (net, vat) = if sample.kind is :reversal(_) {
+        (invoice.net, invoice.vat)
+      } else {
+        (sample.cents, vat_on(left, invoice.percent) - vat_on(left - sample.cents, invoice.percent))
+      }
+
+      if invoice.sample.kind is not :invoice(_, _) or invoice.is_cancelled or net > left {
         return none
       }
 
@@ -130,8 +150,8 @@ fn Model.document_for(self, sample: Sample, today: Str) -> Numbered? {
         ..invoice,
         sample,
         date: @date_from(sample.office, if today < invoice.date { invoice.date } else { today }),
-        net: -sample.cents,
-        vat: vat_on(left - sample.cents, invoice.percent) - vat_on(left, invoice.percent),
+        net: -net,
+        vat: -vat,
       }
     }
   }

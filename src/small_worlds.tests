@@ -15,6 +15,10 @@ fn credit(id: Str, invoice_id: Str, cents: Int) -> Sample {
   Sample { id, cents, kind: :credit_note(invoice_id) }
 }
 
+fn reversal(id: Str, invoice_id: Str) -> Sample {
+  Sample { id, cents: 0, kind: :reversal(invoice_id) }
+}
+
 // An invoice has one cent of VAT, which goes to whichever credit note for 0.02 is issued first.
 fn choices() -> List<Sample> {
   [
@@ -45,10 +49,7 @@ fn messages_for(input: [Prepared], size: BatchSize, refused_id: Str) -> List<Tex
   office.take_notices().map(notice => notice.message())
 }
 
-test "any five drafts fare as they would one at a time" {
-  set_time_limit(120s)
-  refused_id = each("nobody's", "c")
-  all = choices()
+fn check_any_five(all: [Sample], refused_id: Str) {
   prepared = all.map(sample => samples.prepared(sample.line()))
   for code in 0..all.size.pow(5) {
     picks = List.filled_by(5, place => code / all.size.pow(place) % all.size)
@@ -60,4 +61,23 @@ test "any five drafts fare as they would one at a time" {
       expect (picks, size, actual) == (picks, size, expected)
     }
   }
+}
+
+test "any five drafts fare as they would one at a time" {
+  set_time_limit(120s)
+  check_any_five(choices(), each("nobody's", "c"))
+}
+
+test "so do reversals, among credit notes and invoices that want their ids" {
+  set_time_limit(120s)
+  all = [
+    invoice("a"),
+    invoice("c"),
+    credit("c", "a", 2),
+    credit("d", "a", 4),
+    reversal("c", "a"),
+    reversal("d", "a"),
+    reversal("d", "c"),
+  ]
+  check_any_five(all, each("nobody's", "c"))
 }

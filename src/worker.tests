@@ -6,7 +6,7 @@ import ./drafts { Draft }
 import ./fake_register { FakeRegister }
 import ./money
 import ./register { Register }
-import ./samples { Invisible, credit_line, invoice_line }
+import ./samples { Invisible, credit_line, invoice_line, reversal_line }
 
 with Register = FakeRegister {}, Fs, Disk, FileInfo, FileControl = FakeDisk.new()
 
@@ -99,6 +99,17 @@ test "whatever fails, running again leaves each draft one number, and the series
   expect numbers("TRT") == ["1 a issued"]
 }
 
+test "whatever fails, an invoice is reversed just once" {
+  write_drafts([reversal_line("r", "a"), invoice_line("a"), reversal_line("s", "a")])
+  simulate(() => sim.with_crashes(() => {
+    _ = work() catch _ { [] }
+  }))
+
+  Disk.restart(Sim.below(9))
+  _ = work()
+  expect numbers("TLN") == ["1 a issued", "2 r issued"]
+}
+
 // Leaves a draft for 100 euros pending in the journal, whether or not it passes today's checks.
 fn number_unchecked(line: Str, number: Size = 1, client: Str = "Mari") {
   var saved = journal.open("books").0
@@ -160,6 +171,15 @@ test "whatever a journal can hold is settled, and is a repeat on any day" (
   expect work(today: today)[1..]
     == ["skipped line 1: it repeats TLN-2027-00002", "skipped line 2: it repeats TLN-2027-00001"]
   expect numbers("TLN") == ["1 {id.of("a")} issued", "2 {note_id.of("note")} issued"]
+}
+
+test "an invoice that today's checks would reject can be reversed" (
+  id: Spelling,
+  client: Spelling,
+) {
+  number_unchecked(invoice_line(id.of("a"), client: client.of("Mari")), 1, client.of("Mari"))
+  write_drafts([reversal_line("undo", id.of("a"))])
+  expect work()[1..] == ["issued TLN-2027-00002, credit note undo, 124.00 EUR"]
 }
 
 test "a flawed draft is a repeat only if that very draft has a number, even a cancelled one" {
