@@ -95,6 +95,20 @@ test "closing a closed month just prints it" with scenarios {
   })
 }
 
+test "a worker keeps close out even if the month is closed already" with scenarios {
+  with_invoice(() => {
+    expect run_command("close books TLN 2026-12") == december("closed")
+    worker = start_command("issue books")
+    worker.type_text(invoice_line("b"))
+    expect becomes_true(5s, () => worker.stdout().contains("issued"))
+    again = run_command("close books TLN 2026-12")
+    expect again.exit_code == 2 and again.stdout == ""
+
+    worker.close_input()
+    expect worker.wait_for_exit(5s) == 0
+  })
+}
+
 test "a pending number stops only the closings that would hold it, until it's settled"
     with scenarios {
   with_invoice(() => {
