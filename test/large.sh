@@ -1,6 +1,6 @@
 #!/bin/sh
 # Kills the built program, $PROGRAM, partway through 100,000 drafts for 90 offices, runs it again,
-# audits the printed journal, and closes a month. It runs in an empty folder.
+# audits the printed journal, closes a month and reverses invoices. It runs in an empty folder.
 set -eu
 
 # Each invoice is for 100.00, and comes between two credit notes for 60.00. One of those fits.
@@ -73,3 +73,25 @@ sed -n '/"type":"invoice"/s/"office":"N[0-9]*","id":"/"office":"N1","id":"new-/p
 "$PROGRAM" vat books N1 2027-02 > february
 [ "$(grep -c ', late for 2027-01$' february)" = 33334 ]
 [ "$(tail -1 february)" = 'total: net 3333400.00, VAT 800016.00' ]
+
+# They're all reversed, twice over. So are the office's first invoices, which are partly credited.
+awk 'function reverse(id, invoice) {
+  printf "{\"type\":\"reversal\",\"office\":\"N1\",\"reason\":\"Mistake\","
+  printf "\"id\":\"%s\",\"invoice\":\"%s\"}\n", id, invoice
+}
+BEGIN {
+  for (n = 0; n < 33334; n++) {
+    reverse("undo" n, "new-i" n)
+    reverse("again" n, "new-i" n)
+    if (n % 90 == 1) reverse("part" n, "i" n)
+  }
+}' > reversals
+
+code=0
+"$PROGRAM" issue books reversals --today 2027-02-02 --batch 1000 > fourth || code=$?
+[ $code = 1 ]
+[ "$(grep -c '^issued .*, credit note undo[0-9]*, 124.00 EUR$' fourth)" = 33334 ]
+[ "$(grep -c '^rejected .* only 0.00 left' fourth)" = 33334 ]
+[ "$(grep -c '^rejected .* only 40.00 left' fourth)" = 371 ]
+"$PROGRAM" vat books N1 2027-01 | diff - declared
+[ "$("$PROGRAM" vat books N1 2027-02 | tail -1)" = 'total: net 0.00, VAT 0.00' ]
