@@ -106,6 +106,15 @@ pub type Book {
     }
   }
 
+  // A reversal is for its invoice's whole fee and all its VAT.
+  claim every entry in @entries {
+    if entry.document.draft is :reversal(reversal) {
+      @positions.get(reversal.invoice) is some(position)
+        and position < @entries.size
+        and @entries[position].document.amounts == entry.document.amounts
+    }
+  }
+
   // A document never changes once it has a number, and nor does its month or its outcome.
   claim every method {
     (old @entries).size <= @entries.size and every at, entry in old @entries {
@@ -179,11 +188,17 @@ spec fn is_issued_invoice(entry: Entry, id: Str) -> Bool {
   entry.document.draft is :invoice(invoice) and invoice.id == id and entry.outcome is some(:issued)
 }
 
+spec fn credits(draft: Draft, invoice_id: Str) -> Bool {
+  match draft {
+    :invoice(_) => false
+    :credit_note(note) => note.invoice == invoice_id
+    :reversal(reversal) => reversal.invoice == invoice_id
+  }
+}
+
 // A pending credit note counts, since the register may have recorded it.
 spec fn counts_against(entry: Entry, invoice_id: Str) -> Bool {
-  entry.document.draft.credit() is some(note)
-    and note.invoice == invoice_id
-    and entry.outcome is not some(:cancelled(_))
+  credits(entry.document.draft, invoice_id) and entry.outcome is not some(:cancelled(_))
 }
 
 spec fn credited_net(entries: [Entry], id: Str) -> Int {
@@ -221,6 +236,28 @@ pub proof fn numbers_differ_between(first: Book, second: Book, one: Entry, other
   claim one.document.full_number() != other.document.full_number()
 
   full_number_reads_back(one.document, other.document)
+}
+
+// What the client has really been given back, so a pending credit note doesn't count.
+spec fn refunded(entries: [Entry], id: Str, part: fn(Amounts) -> Int) -> Int {
+  entries.sum(entry => {
+    is_refund = credits(entry.document.draft, id) and entry.outcome is some(:issued)
+    if is_refund { part(entry.document.amounts) } else { 0 }
+  })
+}
+
+// Once a reversal is issued, nothing is owed on its invoice, in either fee or VAT.
+pub proof fn nothing_is_owed(book: Book, invoice: Entry, undoing: Entry) {
+  require book.entries.has(invoice) and book.entries.has(undoing)
+  require undoing.outcome is some(:issued)
+    and undoing.document.draft is :reversal(reversal)
+    and reversal.invoice == invoice.document.draft.id()
+
+  spec id = invoice.document.draft.id()
+  claim refunded(book.entries, id, amounts => amounts.net.units)
+    == invoice.document.amounts.net.units
+  claim refunded(book.entries, id, amounts => amounts.vat.units)
+    == invoice.document.amounts.vat.units
 }
 
 pub type Decision =
@@ -417,6 +454,7 @@ fn Book.decide_credit_note(self, note: Prepared, invoice_id: Str, today: time.Da
     some(:issued) => {}
   }
 
+  proof no_vat_without_fee(@entries, invoice_id)
   net = if note.draft is :reversal(_) { invoice.amounts.net } else { note.net }
   left = @uncredited[invoice_id]
   if net > left.net {

@@ -15,3 +15,11 @@ proof fn full_number_reads_back(one: Document, other: Document) {
       and one.number == other.number
   }
 }
+
+// Every credit note has a fee, so none can give back only VAT.
+proof fn no_vat_without_fee(entries: [Entry], id: Str) {
+  require every entry in entries { entry.document.amounts.net > 0 }
+  claim if credited_net(entries, id) == 0 { credited_vat(entries, id) == 0 }
+
+  if not entries.is_empty() { no_vat_without_fee(entries[..entries.size - 1], id) }
+}
