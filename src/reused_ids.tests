@@ -1,0 +1,111 @@
+// Sends the real main invoices whose ids are in use, and credit notes that name those ids.
+import server/scenarios { CommandResult, run_command }
+import ./main
+import ./samples { credit_line, invoice_line, reversal_line }
+
+fn deed(id: Str, client: Str, service_date: Str, price: Str, office: Str = "TLN1") -> Text {
+  invoice_line(id, price, office, client).replace("2026-12-30", service_date)
+}
+
+fn credit(id: Str, invoice_id: Str, price: Str) -> Text {
+  credit_line(id, invoice_id, price, "TLN1")
+}
+
+fn reversal(id: Str, invoice_id: Str) -> Text { reversal_line(id, invoice_id, "TLN1") }
+
+fn maris_17() -> Text { deed("17", "Mari Tamm", "2026-03-05", "500") }
+
+fn peeters_17() -> Text { deed("17", "Peeter Kask", "2027-01-05", "100") }
+
+// The folder `books` starts with the invoices 17, 18 and 19 of 2026, and a credit note on 18.
+fn with_last_year(scene: fn()) {
+  scenarios.run(main.main, autostart: false, () => {
+    lines = maris_17()
+      + deed("18", "Jaan Mets", "2026-03-05", "200")
+      + deed("19", "Anu Lepp", "2026-03-05", "40")
+      + credit("c1", "18", "50")
+    ran = run_command("issue books --today 2026-03-05", input: lines)
+    expect ran.exit_code == 0 and ran.stdout == """
+      issued TLN1-2026-00001, invoice 17, 620.00 EUR
+      issued TLN1-2026-00002, invoice 18, 248.00 EUR
+      issued TLN1-2026-00003, invoice 19, 49.60 EUR
+      issued TLN1-2026-00004, credit note c1, 62.00 EUR
+
+      """
+    scene()
+  })
+}
+
+fn issue(lines: [Text], options: Str = "") -> CommandResult {
+  run_command("issue books --today 2027-01-09 {options}", input: lines.join(""))
+}
+
+fn printed(exit_code: Int, lines: [Text]) -> CommandResult {
+  CommandResult { exit_code, stdout: lines.join("\n") + "\n" }
+}
+
+fn in_use(line: Int, number: Str) -> Text {
+  "rejected line {line}: a different draft with this id has the number {number}"
+}
+
+fn unclear(line: Int, id: Str) -> Text {
+  "rejected line {line}: two different invoices have the id {id}, so it isn't clear which to credit"
+}
+
+test "after an invoice is rejected for its id, the one that has the id isn't credited"
+    with scenarios {
+  with_last_year(() => {
+    notes = [reversal("r17", "17"), credit("c17", "17", "30"), credit("c18", "17", "600")]
+    expect issue([peeters_17()] + notes) == printed(1, [
+      in_use(1, "TLN1-2026-00001"),
+      unclear(2, "17"),
+      unclear(3, "17"),
+      unclear(4, "17"),
+    ])
+
+    // The next run knows nothing of it, and an invoice that's only repeated casts no doubt.
+    expect issue([maris_17(), reversal("r17", "17")], "--delay 200ms") == printed(0, [
+      "skipped line 1: it repeats TLN1-2026-00001",
+      "issued TLN1-2027-00001, credit note r17, 620.00 EUR",
+    ])
+  })
+}
+
+test "a credit note that's a repeat, or whose own id is in use, is still told so" with scenarios {
+  with_last_year(() => {
+    expect issue([
+      deed("18", "Liis Saar", "2027-01-05", "80"),
+      credit("c1", "18", "50"),
+      reversal("r18", "18"),
+      reversal("c1", "18"),
+    ])
+      == printed(1, [
+        in_use(1, "TLN1-2026-00002"),
+        "skipped line 2: it repeats TLN1-2026-00004",
+        unclear(3, "18"),
+        in_use(4, "TLN1-2026-00004"),
+      ])
+
+    expect issue([reversal("r18", "18")])
+      == printed(1, ["rejected line 1: its invoice has only 150.00 left to credit, before VAT"])
+  })
+}
+
+test "other ids, and that id in other offices, can still be credited" with scenarios {
+  with_last_year(() => {
+    expect issue([peeters_17(), reversal("r19", "19")], "--delay 200ms") == printed(1, [
+      in_use(1, "TLN1-2026-00001"),
+      "issued TLN1-2027-00001, credit note r19, 49.60 EUR",
+    ])
+
+    in_tartu = [
+      deed("17", "Kati Oja", "2027-01-05", "10", "TRT2"),
+      reversal_line("r17", "17", "TRT2"),
+    ]
+    expect issue([peeters_17()] + in_tartu, "--delay 200ms") == printed(1, [
+      in_use(1, "TLN1-2026-00001"),
+      "issued TRT2-2027-00001, invoice 17, 12.40 EUR",
+      "issued TRT2-2027-00002, credit note r17, 12.40 EUR",
+    ])
+  })
+}
