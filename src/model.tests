@@ -249,3 +249,24 @@ test "each month has the model's VAT, and a closed one never changes" (rounds: R
     check_journal(history.model, history.told)
   })
 }
+
+// Every draft is an invoice with the id `a`, or credits it. The other tests seldom draw these.
+fn Run.on_one_id(self) -> Run {
+  Run { ..self, choices: @choices.map(choice => Choice { ..choice, office: :tln, invoice: :a }) }
+}
+
+test "an id that's used again stops just the credit notes that the model stops" (
+  rounds: Rounds,
+  seed: u8,
+) with scenarios {
+  set_time_limit(120s)
+  scenarios.run(main.main, autostart: false, () => {
+    var history = History {}
+    for round in rounds {
+      history.check_run(round.run.on_one_id(), seed)
+      history.check_closing(Round { ..round, office: :tln })
+    }
+
+    check_journal(history.model, history.told)
+  })
+}

@@ -58,12 +58,12 @@ pub data Model { numbered: List<Numbered> = [], closings: List<Closing> = [] }
 
 // Returns what becomes of each draft, as `verdicts_in` words it.
 pub fn Model.run(edit self, drafts: [Sample], conditions: Conditions) -> List<Text> {
-  var verdicts = List<Text>(), waiting = List<Int>()
+  var verdicts = List<Text>(), waiting = List<Int>(), reused = Set<(Text, Text)>()
   for arrived in 0..drafts.size {
     waiting.push(arrived)
     while waiting.find_where(at => not @lacks_invoice(drafts[at])) is some(turn) {
       at = waiting.remove(turn)
-      verdicts.push(@take_in(drafts[at], at + 1, conditions))
+      verdicts.push(@take_in(drafts[at], at + 1, conditions, edit reused))
     }
   }
 
@@ -78,14 +78,34 @@ fn Model.lacks_invoice(self, sample: Sample) -> Bool {
   sample.credited_id() is some(invoice) and @find(sample.office, invoice) is none
 }
 
-fn Model.take_in(edit self, sample: Sample, line: Int, conditions: Conditions) -> Text {
+// `reused` has the office and id of each invoice in this run whose only fault was that a different
+// invoice had its id.
+fn Model.take_in(
+  edit self,
+  sample: Sample,
+  line: Int,
+  conditions: Conditions,
+  edit reused: Set<(Text, Text)>,
+) -> Text {
   if @find(sample.office, sample.id) is some(earlier) {
-    return if earlier.sample == sample { "skipped line {line}" } else { "rejected line {line}" }
+    if earlier.sample == sample { return "skipped line {line}" }
+    if earlier.sample.kind is :invoice(_, _)
+        and sample.kind is :invoice(_, _)
+        and @open_document_for(sample, conditions.today) is not none {
+      reused.add((sample.office, sample.id))
+    }
+
+    return "rejected line {line}"
   }
 
-  document = @document_for(sample, conditions.today) else return "rejected line {line}"
-  if @is_closed(sample.office, document.date[..7]) { return "rejected line {line}" }
+  if sample.has_good_fields()
+      and sample.credited_id() is some(id)
+      and reused.has((sample.office, id)) {
+    return "rejected line {line}: "
+      + "two different invoices have the id {id}, so it isn't clear which to credit"
+  }
 
+  document = @open_document_for(sample, conditions.today) else return "rejected line {line}"
   counts_in = match sample.kind {
     :invoice(_, served) if not @is_closed(sample.office, served[..7]) => served[..7]
     else => document.date[..7]
@@ -101,11 +121,20 @@ fn Model.take_in(edit self, sample: Sample, line: Int, conditions: Conditions) -
   "issued {document.series()}, {sample.title()}, {euros((document.net + document.vat).abs())} EUR"
 }
 
+// A plain space is the only invisible character that the samples have.
+fn Sample.has_good_fields(self) -> Bool {
+  @id == @id.trim() and (@cents > 0 or @kind is :reversal(_))
+}
+
+// Returns none if the draft fails its checks, or would be dated in a closed month.
+fn Model.open_document_for(self, sample: Sample, today: Str) -> Numbered? {
+  document = try @document_for(sample, today)
+  if @is_closed(sample.office, document.date[..7]) { none } else { document }
+}
+
 // Returns none if the draft fails its checks.
 fn Model.document_for(self, sample: Sample, today: Str) -> Numbered? {
-  // A plain space is the only invisible character that the samples have.
-  if sample.id != sample.id.trim() { return none }
-  if sample.cents == 0 and sample.kind is not :reversal(_) { return none }
+  if not sample.has_good_fields() { return none }
   match sample.kind {
     :invoice(client, service_date) => {
       date = @date_from(sample.office, today)
@@ -213,10 +242,11 @@ fn sums(documents: [Numbered]) -> Text {
 }
 
 // Returns the program's messages, in sorted order. It leaves out each number's place in its series
-// and each reason for turning a line down, since those may depend on the batches.
+// and most reasons for turning a line down, since those may depend on the batches.
 pub fn verdicts_in(messages: [Text]) -> List<Text> {
   messages
     .map(message => {
+      if message.contains("two different invoices") { return message }
       if message.cut(':').0.contains(" line ") { return Text(message.cut(':').0) }
       (start, rest) = message.cut(',')
       "{start.cut_last('-').0},{rest else ""}"

@@ -81,3 +81,18 @@ test "so do reversals, among credit notes and invoices that want their ids" {
   ]
   check_any_five(all, each("nobody's", "c"))
 }
+
+test "so do invoices that share an id, and the credit notes before, between and after them" {
+  set_time_limit(120s)
+  all = [
+    invoice("a"),
+    Sample { ..invoice("a"), cents: 6 },
+    Sample { ..invoice("a"), kind: :invoice("Mari", "2027-01-09") },
+    invoice("c"),
+    credit("c", "a", 2),
+    credit("d", "a", 2),
+    reversal("d", "a"),
+    reversal("a", "c"),
+  ]
+  check_any_five(all, each("nobody's", "a", "c"))
+}
