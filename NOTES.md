@@ -1,7 +1,7 @@
 # Notes
 
 ## Open questions
-- What should a reversal do if part of its invoice has been credited already? A credit note for the whole fee would break rule 4. For now it's rejected, with what's left to credit, and a `credit_note` for that sum clears the invoice. It could credit just the rest instead, but that isn't the whole fee, and a numbered document can't be taken back.
+None.
 
 ## Rules that must always hold
 1. Every number in a series belongs to exactly one document or one recorded cancellation. None is skipped or used twice.
@@ -16,6 +16,7 @@
 10. What's printed for a closed month never changes, whatever is sent or closed later, and through any crash. So a month can't be closed while a number that would count in it or an earlier one is pending, and no new document is dated in a closed month.
 11. Every issued document counts in exactly one month, so an office's months add up to its journal's totals.
 12. Once a reversal is issued, nothing is owed on its invoice, in either fee or VAT.
+13. No credit note or reversal gets a number if an invoice on an earlier line of its input was rejected only for reusing its invoice's id.
 
 ## Other rules
 - Any well-formed office code opens a series, even a mistyped one. There's no list of offices.
@@ -29,6 +30,7 @@
 - A journal that holds a document from before a check was added still opens and prints, its pending numbers are settled, and a credit note may name any such invoice. Its id is still compared exactly, so `a1` is a new draft even where `"a1 "` has a number.
 - Only the register's refusal of a document cancels its number. Silence never does, since the register may have recorded it, and a refused question counts as silence. To undo an issued invoice, send a reversal.
 - A rejected draft can be corrected and sent again with the same id. A cancelled one needs a new id. A different draft with an id that has a number is rejected.
+- An invoice is rejected only for reusing an id if it would get a number under a free one, and the id's holder is an invoice, whether issued, pending or cancelled. So one with a look-alike id, or whose date would be in a closed month, stops no credit note.
 - Of two different drafts with one id, the earlier one that passes its checks gets it, at any batch size.
 - A credit note holds no id until its invoice has come. It counts as arriving just after its invoice, so a draft in between can take the id.
 - An office's drafts are numbered in the order they arrive, except for credit notes that have to wait. Those on one invoice keep their order, so the earlier ones are the ones that fit.

@@ -188,7 +188,7 @@ spec fn is_issued_invoice(entry: Entry, id: Str) -> Bool {
   entry.document.draft is :invoice(invoice) and invoice.id == id and entry.outcome is some(:issued)
 }
 
-spec fn credits(draft: Draft, invoice_id: Str) -> Bool {
+pub spec fn credits(draft: Draft, invoice_id: Str) -> Bool {
   match draft {
     :invoice(_) => false
     :credit_note(note) => note.invoice == invoice_id
@@ -271,6 +271,7 @@ pub type Rejection =
   | flawed(Flaw)
   | service_in_future
   | service_too_old(earliest_year: Int)
+  | unclear_invoice(id: Text)
   | not_an_invoice(number: Text)
   | invoice_cancelled(number: Text)
   | more_than_invoice(left: Euros)
@@ -282,6 +283,8 @@ pub fn Rejection.message(self) -> Text {
     :flawed(flaw) => flaw.message
     :service_in_future => "its service date is in the future"
     :service_too_old(earliest_year) => "its service date is before {earliest_year}"
+    :unclear_invoice(id) =>
+      "two different invoices have the id {id}, so it isn't clear which to credit"
     :not_an_invoice(number) => "it credits {number}, which isn't an invoice"
     :invoice_cancelled(number) => "its invoice {number} was cancelled"
     :more_than_invoice(left) => "its invoice has only {left} left to credit, before VAT"
@@ -424,6 +427,29 @@ pub fn Book.decide(self, prepared: Prepared, today: time.Date) -> Decision {
   }
 
   decision
+}
+
+// Returns whether it's an invoice that would get a number, if a different invoice didn't have its
+// id.
+pub fn Book.only_reuses_id(self, prepared: Prepared, today: time.Date) -> Bool {
+  spec date = @next_in_series(today).date
+  claim result
+    == (prepared.draft is :invoice(invoice)
+      and prepared.flaw is none
+      and invoice.service_date <= date
+      and date.year - invoice.service_date.year <= 3
+      and not @is_closed(date.year_month())
+      and any entry in @entries {
+        entry.document.draft is :invoice(other) and other.id == invoice.id and other != invoice
+      })
+
+  :invoice(invoice) = prepared.draft else return false
+  entry = @find(invoice.id) else return false
+  entry.document.draft is :invoice(other)
+    and other != invoice
+    and prepared.flaw is none
+    and @decide_invoice(invoice, prepared.net, today) is :number(document)
+    and not @is_closed(document.date.year_month())
 }
 
 fn Book.decide_invoice(self, invoice: Invoice, net: Amount, today: time.Date) -> Decision {

@@ -1,7 +1,7 @@
 // Holds prepared drafts until their office can submit a batch, and numbers them only then. Offices
 // take turns, and each has at most one batch out.
 import time
-import ./book { Book, Entry }
+import ./book { Book, Decision, Entry }
 import ./drafts { Draft, Flaw, Prepared }
 import ./money
 import ./notices { Notice }
@@ -19,6 +19,7 @@ type Desk {
   ready: Deque<Arrival> = Deque(),
   waiting: Map<Text, List<Arrival>> = Map(),  // credit notes, by their invoice's id
   is_active: Bool = false,                    // It's in line for a turn, or has a batch out.
+  reused_ids: Map<Text, Int> = Map(),         // the first line that was rejected only for that id
 }
   // It holds only its own office's drafts.
   claim every arrival in @ready { arrival.is_for(@book.office) }
@@ -33,6 +34,17 @@ pub type Desks {
 }
   // No office has two books.
   claim every office, desk in @by_office { desk.book.office == office }
+
+  // An id that has been reused isn't forgotten.
+  claim every method {
+    every office, was in old @by_office {
+      @by_office.get(office) is some(now) and now.remembers(was)
+    }
+  }
+
+spec fn Desk.remembers(self, was: Desk) -> Bool {
+  every id, line in was.reused_ids { @reused_ids.get(id) == line }
+}
 
 // Starts from the books of earlier runs. Their pending numbers go out first.
 pub fn Desks.new(take books: Map<Text, Book>) -> Desks {
@@ -122,6 +134,12 @@ fn Desk.number_drafts(edit self, today: time.Date, size: BatchSize, edit told: L
       and date == today
   }
 
+  claim before Book.add(_, document) {
+    last Desk.decide returned decision and decision == :number(document)
+  }
+
+  claim @remembers(old self)
+
   var reservations = Reservations {}, rounded_invoices = Set<Text>()
   while @book.pending().size < size and @ready.pop_front() is some(arrival) {
     // Whether the id is free won't be known until this batch has settled, so the batch ends here.
@@ -133,7 +151,7 @@ fn Desk.number_drafts(edit self, today: time.Date, size: BatchSize, edit told: L
       continue
     }
 
-    match @book.decide(arrival.prepared, today) {
+    match @decide(arrival, today) {
       :number(document) => {
         // Which way a credit note's VAT rounds depends on the invoice's other rounded ones, and
         // one in this batch may yet be cancelled.
@@ -157,6 +175,51 @@ fn Desk.number_drafts(edit self, today: time.Date, size: BatchSize, edit told: L
       :wait(invoice_id) => @hold(invoice_id, arrival, edit reservations)
     }
   }
+}
+
+spec fn Desk.follows_reuse(self, arrival: Arrival) -> Bool {
+  any id, line in @reused_ids {
+    line < arrival.line and book.credits(arrival.prepared.draft, id)
+  }
+}
+
+// Adds to the book's decision what only this run knows. Once an invoice has been rejected only for
+// its id, a later credit note that names that id may be meant for it. Invoices never wait, so it
+// has had its turn before any later line.
+fn Desk.decide(edit self, arrival: Arrival, today: time.Date) -> Decision {
+  proved require arrival.is_for(@book.office)
+  claim identical(self, Desk { ..old self, reused_ids: @reused_ids })
+
+  // Each such invoice is remembered, and no other draft is.
+  spec own_id = arrival.prepared.draft.id()
+  spec is_reuse = (old @book).only_reuses_id(arrival.prepared, today)
+  claim @remembers(old self) and if is_reuse { @reused_ids.has(own_id) }
+  claim every id, line in @reused_ids {
+    (old @reused_ids).has(id) or (is_reuse and id == own_id and line == arrival.line)
+  }
+
+  // No credit note that follows one gets a number. All else is as the book decides.
+  claim if (old self).follows_reuse(arrival) { result is :repeat(_) | :reject(_) }
+  claim last Book.decide(_, prepared, date) returned decision
+    and prepared == arrival.prepared
+    and date == today
+    and (result == decision or ((old self).follows_reuse(arrival) and decision is not :repeat(_)))
+
+  draft = arrival.prepared.draft
+  decision = @book.decide(arrival.prepared, today)
+  match decision {
+    :repeat(_) | :reject(:flawed(_)) => {}
+    :reject(:id_in_use(_)) => if @book.only_reuses_id(arrival.prepared, today) {
+      _ = @reused_ids.get_or_insert(draft.id(), arrival.line)
+    }
+    else => if draft.credit() is some(note)
+        and @reused_ids.get(note.invoice) is some(line)
+        and line < arrival.line {
+      return :reject(:unclear_invoice(note.invoice))
+    }
+  }
+
+  decision
 }
 
 // Returns whether the draft, or a credit note that it would wake, wants an id that's reserved.

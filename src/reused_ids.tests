@@ -109,3 +109,48 @@ test "other ids, and that id in other offices, can still be credited" with scena
     ])
   })
 }
+
+test "a credit note on an earlier line is issued, even if it's still waiting" with scenarios {
+  with_last_year(() => {
+    lines = [
+      credit("early", "20", "1"),
+      deed("20", "Mari Tamm", "2027-01-05", "10"),
+      credit("between", "20", "2"),
+      deed("20", "Peeter Kask", "2027-01-05", "10"),
+      credit("late", "20", "3"),
+      deed("20", "Liis Saar", "2027-01-05", "10"),
+    ]
+    expect issue(lines, "--batch {each(1, 100)}").stdout.lines().sorted() == [
+      "issued TLN1-2027-00001, invoice 20, 12.40 EUR",
+      "issued TLN1-2027-00002, credit note early, 1.24 EUR",
+      "issued TLN1-2027-00003, credit note between, 2.48 EUR",
+      in_use(4, "TLN1-2027-00001"),
+      unclear(5, "20"),
+      in_use(6, "TLN1-2027-00001"),
+    ]
+  })
+}
+
+test "an invoice that has another fault too stops no credit note" with scenarios {
+  faulty = each(
+    deed("17", "Peeter Kask", "2027-01-10", "100"),
+    deed("17", "Peeter Kask", "2023-12-31", "100"),
+    deed("17", "Peeter Kask", "2027-01-05", "0"),
+    deed("17", "\u{200b}", "2027-01-05", "100"),
+  )
+  with_last_year(() => {
+    expect issue([faulty, reversal("r17", "17")]).stdout.lines()[1..]
+      == ["issued TLN1-2027-00001, credit note r17, 620.00 EUR"]
+  })
+}
+
+test "a fault in a credit note's own fields is told first" with scenarios {
+  with_last_year(() => {
+    blank = reversal("r17", "17").replace("Wrong client", "\u{200b}")
+    expect issue([peeters_17(), blank, credit("c17", "17", "0")]).stdout.lines().sorted() == [
+      in_use(1, "TLN1-2026-00001"),
+      `rejected line 2: "reason": must not be blank`,
+      "rejected line 3: its items add up to nothing",
+    ]
+  })
+}
