@@ -25,7 +25,23 @@ spec fn is_reached(entries: [Entry], last_records: [Record]) -> Bool {
   }
 }
 
+// The register holds each number that's issued or cancelled, with the same document and outcome.
+spec fn holds_settled(records: [Record], entries: [Entry]) -> Bool {
+  every entry in entries {
+    entry.outcome is none or any record in records {
+      record.document == entry.document and record.outcome == entry.outcome
+    }
+  }
+}
+
 pub fn check_with_register(books: Map<Text, Book>, patience: Patience) {
+  claim if succeeds {
+    any Register.last_records() returned reply {
+      reply is :ok(records)
+        and every _, office_book in books { holds_settled(records, office_book.entries) }
+    }
+  }
+
   claim if succeeds {
     any Register.last_records() returned reply { reply is :ok(lasts) and agree(books, lasts) }
   }

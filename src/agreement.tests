@@ -1,3 +1,4 @@
+import ./book { Outcome }
 import ./fake_register { FakeRegister }
 import ./samples
 
@@ -35,4 +36,58 @@ test "it asks again after silence, until it runs out of tries" with Register = F
 
   Register.last_records.answer_next(silence)
   expect check_with_register(Map(), Patience { timeout: 1s, tries: 1 }) fails Failure.out_of_reach
+}
+
+// Two offices each have three numbers in each of two years. Their last two are pending.
+fn two_books() -> Map<Text, Book> {
+  var books = Map<Text, Book>()
+  for office in ["TLN", "TRT"] {
+    edit office_book = books.get_or_insert(office, Book.new(office))
+    for at in 0..6 {
+      draft = samples.prepared(samples.invoice_line("i{at}", office: office))
+      today = samples.date(if at < 3 { "2026-12-31" } else { "2027-01-01" })
+      :number(next) = office_book.decide(draft, today) else panic("it's a good draft")
+      office_book.add(next)
+      if at < 4 {
+        office_book.settle(if at % 2 == 0 { :issued } else { :cancelled("why") })
+      }
+    }
+  }
+
+  books
+}
+
+type Difference = missing | other_outcome | other_document
+
+test "any difference in any number stops the run, unless it may just be pending"
+    with Register = FakeRegister {} {
+  books = two_books()
+  for _, office_book in books {
+    for entry in office_book.entries {
+      Register.records[entry.document.full_number()] = Record {
+        document: entry.document,
+        outcome: entry.outcome else Outcome.issued,
+      }
+    }
+  }
+
+  changed = books[each("TLN", "TRT")].entries[each(0..6)]
+  (number, difference) = (changed.document.full_number(), each(Difference.all))
+  match difference {
+    :missing => _ = Register.records.swap_remove(number)
+    :other_outcome => Register.records[number].outcome = if changed.outcome is some(:cancelled(_)) {
+      :issued
+    } else {
+      :cancelled("why")
+    }
+    :other_document => Register.records[number].document.client = "Jaan"
+  }
+
+  var complaint = ""
+  check_with_register(books, Patience { timeout: 1s, tries: 1 }) catch e { complaint = e.message() }
+  if changed.outcome is none and difference is not :other_document {
+    expect complaint == ""
+  } else {
+    expect complaint.contains(number)
+  }
 }
