@@ -17,6 +17,7 @@ None.
 11. Every issued document counts in exactly one month, so an office's months add up to its journal's totals.
 12. Once a reversal is issued, nothing is owed on its invoice, in either fee or VAT.
 13. No credit note or reversal gets a number if an invoice on an earlier line of its input was rejected only for reusing its invoice's id.
+14. Nothing is numbered or closed unless the register holds every number that the journal calls issued or cancelled, with the same document and outcome.
 
 ## Other rules
 - Any well-formed office code opens a series, even a mistyped one. There's no list of offices.
@@ -37,7 +38,7 @@ None.
 - A credit note is rejected if its invoice was cancelled, or if the input ends and its office has no such invoice. Until the input ends, it waits.
 - In the printed journal, a document's title or client that's wider than 80 columns is cut short, and given in full in the row's note.
 - If one office's batch can't be settled, the run stops for all offices, since they share the register.
-- The register can give each series' last record, and a run numbers and rejects nothing until it has. If the journal lacks one of those documents, or the register ends before a settled number, the run stops until the current copy is put back. `journal` doesn't ask the register, and prints an old copy as it is.
+- The register can give all its records in one answer, and a run numbers and rejects nothing until it has. If they break rule 7 or 14, the run stops, and settles no pending number, until the current copy is put back. A pending number that the register lacks, or has with either outcome, is no difference. `journal` doesn't ask the register, and prints an old copy as it is.
 - A lost journal isn't rebuilt from the register. All offices stay stopped.
 - A draft is rejected for a date in a closed month only if it would otherwise get a number. One with another fault is told of that fault.
 - `close` prints a month that's closed already without asking the register or checking the date. It still exits with 2 if another worker has the folder.

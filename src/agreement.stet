@@ -4,25 +4,16 @@ import tasks
 import ./book { Book, Document, Entry }
 import ./register { Failure, Patience, Record, Register }
 
-// The journal has each series' last record, and the register has got as far as each settled number.
-// It may have any of the pending ones.
-spec fn agree(books: Map<Text, Book>, last_records: [Record]) -> Bool {
-  last_records.all(last => is_in_books(last.document, books))
-    and every _, office_book in books { is_reached(office_book.entries, last_records) }
+// The journal has each of the register's documents, and the register holds each settled number. It
+// may have any of the pending ones.
+spec fn agree(books: Map<Text, Book>, records: [Record]) -> Bool {
+  records.all(record => is_in_books(record.document, books))
+    and every _, office_book in books { holds_settled(records, office_book.entries) }
 }
 
 spec fn is_in_books(document: Document, books: Map<Text, Book>) -> Bool {
   books.get(document.draft.office()) is some(office_book)
     and any entry in office_book.entries { entry.document == document }
-}
-
-spec fn is_reached(entries: [Entry], last_records: [Record]) -> Bool {
-  every entry in entries {
-    entry.outcome is none or any last in last_records {
-      last.document.series() == entry.document.series()
-        and last.document.number >= entry.document.number
-    }
-  }
 }
 
 // The register holds each number that's issued or cancelled, with the same document and outcome.
@@ -36,30 +27,23 @@ spec fn holds_settled(records: [Record], entries: [Entry]) -> Bool {
 
 pub fn check_with_register(books: Map<Text, Book>, patience: Patience) {
   claim if succeeds {
-    any Register.last_records() returned reply {
-      reply is :ok(records)
-        and every _, office_book in books { holds_settled(records, office_book.entries) }
-    }
+    any Register.all_records() returned reply { reply is :ok(records) and agree(books, records) }
   }
 
-  claim if succeeds {
-    any Register.last_records() returned reply { reply is :ok(lasts) and agree(books, lasts) }
-  }
-
-  compare(books, ask_for_last_records(patience))
+  compare(books, ask_for_records(patience))
 }
 
-fn ask_for_last_records(patience: Patience) -> List<Record> {
+fn ask_for_records(patience: Patience) -> List<Record> {
   claim if succeeds {
-    any Register.last_records() returned reply { reply == :ok(result) }
+    any Register.all_records() returned reply { reply == :ok(result) }
   }
 
   for _ in 0..patience.tries {
-    match tasks.limit_waits(patience.timeout, () => Register.last_records()) {
+    match tasks.limit_waits(patience.timeout, () => Register.all_records()) {
       :ok(records) => return records
       :timed_out | :canceled | :malformed => {
         if tasks.is_canceled() { fail Failure.interrupted }
-        Log.line("no answer from the register about where its series end")
+        Log.line("no answer from the register about what it holds")
       }
     }
   }
@@ -67,30 +51,26 @@ fn ask_for_last_records(patience: Patience) -> List<Record> {
   fail Failure.out_of_reach
 }
 
-fn compare(books: Map<Text, Book>, last_records: [Record]) {
-  claim if succeeds { agree(books, last_records) }
+fn compare(books: Map<Text, Book>, records: [Record]) {
+  claim if succeeds { agree(books, records) }
 
-  var ends = Map<(Text, Int), Size>()
-  for last in last_records {
-    invariant every series, end in ends {
-      any done in last_records {
-        done.document.series() == series and done.document.number == end
-      }
-    }
-
-    document = last.document
-    if not has_document(books, document) { fail Failure.not_in_journal(document.full_number()) }
-    ends[document.series()] = document.number
+  // The highest number shows how far the register has got.
+  unknown = records.filter(record => not has_document(books, record.document))
+  if unknown.max_by(record => record.document.number) is some(last) {
+    fail Failure.not_in_journal(last.document.full_number())
   }
+
+  var positions = Map<Text, Size>()
+  for at, record in records { positions[record.document.full_number()] = at }
 
   for _, office_book in books {
     for at, entry in office_book.entries {
-      invariant is_reached(office_book.entries[..at], last_records)
+      invariant holds_settled(records, office_book.entries[..at])
 
-      if entry.outcome is none { continue }
-      if not (ends.get(entry.document.series()) is some(end) and entry.document.number <= end) {
-        fail Failure.not_in_register(entry.document.full_number())
-      }
+      outcome = entry.outcome else continue
+      number = entry.document.full_number()
+      held = records[positions.get(number) else fail Failure.not_in_register(number)]
+      if held != Record { document: entry.document, outcome } { fail Failure.other_outcome(number) }
     }
   }
 }

@@ -8,15 +8,22 @@ fn document(id: Str, number: Size) -> Document {
   Document { ..first, number }
 }
 
-// Compares a register that ends with that document with a book in which only `c` is pending.
+// Compares a book in which only `c` is pending with a register that has its earlier numbers, and
+// ends with that document.
 fn verdict(last_id: Str, last_number: Size) -> Text {
   var tallinn = Book.new("TLN")
   for at, id in ["a", "b", "c"] { tallinn.add(document(id, at + 1)) }
   tallinn.settle(:issued)
   tallinn.settle(:cancelled("refused"))
 
-  last = Record { document: document(last_id, last_number), outcome: :issued }
-  compare(Map.of_pairs([("TLN", tallinn)]), [last]) catch e { return e.message().cut(';').0 }
+  documents = tallinn.entries[..last_number - 1].map(entry => entry.document)
+    + [document(last_id, last_number)]
+  records = documents.map(held => Record {
+    document: held,
+    outcome: if held.number == 2 { :cancelled("refused") } else { :issued },
+  })
+
+  compare(Map.of_pairs([("TLN", tallinn)]), records) catch e { return e.message().cut(';').0 }
   "they agree"
 }
 
@@ -30,11 +37,11 @@ test verdict {
 }
 
 test "it asks again after silence, until it runs out of tries" with Register = FakeRegister {} {
-  silence: Register.last_records = each(:timed_out, :malformed)
-  Register.last_records.answer_next(silence)
+  silence: Register.all_records = each(:timed_out, :malformed)
+  Register.all_records.answer_next(silence)
   check_with_register(Map(), Patience { timeout: 1s, tries: 2 })
 
-  Register.last_records.answer_next(silence)
+  Register.all_records.answer_next(silence)
   expect check_with_register(Map(), Patience { timeout: 1s, tries: 1 }) fails Failure.out_of_reach
 }
 

@@ -19,8 +19,6 @@ pub data Document {
   amounts: Amounts,
 }
 
-pub fn Document.series(self) -> (Text, Int) { (@draft.office(), @date.year) }
-
 pub fn Document.full_number(self) -> Text { "{@draft.office()}-{@date.year}-{@number.zero_pad(5)}" }
 
 // What the register has recorded under a number.

@@ -19,10 +19,7 @@ pub FakeRegister is Register {
     })
   }
 
-  fn last_records(self) -> Register.last_records {
-    by_series = @records.values().group_by(record => record.document.series())
-    :ok(by_series.filter_map((_, records) => records.max_by(record => record.document.number)))
-  }
+  fn all_records(self) -> Register.all_records { :ok(@records.values()) }
 }
 
 fn accept(edit records: Map<Text, Record>, record: Record) -> Answer {

@@ -14,8 +14,8 @@ pub type Answer = holds(Record) | holds_nothing | refused(reason: Text)
 pub port Register {
   call(request: Request) within forever -> answered(List<Answer>) | broken(Text)
 
-  // Gives the record with the highest number in each series.
-  last_records() within forever -> List<Record>
+  // Gives the record under every number of every series.
+  all_records() within forever -> List<Record>
 }
 
 pub type Tries = Int where it >= 1
@@ -30,6 +30,7 @@ pub type Failure =
   | conflict(number: Text)
   | not_in_journal(number: Text)
   | not_in_register(number: Text)
+  | other_outcome(number: Text)
   | broken(Text)
   | interrupted
 
@@ -43,6 +44,8 @@ pub fn Failure.message(self) -> Text {
       "the journal lacks the register's {number}; is the journal an old copy?"
     :not_in_register(number) =>
       "the register lacks the journal's {number}; is the register an old copy?"
+    :other_outcome(number) => "the register and the journal have different outcomes for {number}; "
+      + "is one from another copy of the folder?"
     :broken(why) => "the register has failed: {why}"
     :interrupted => "a call to the register was interrupted"
   }

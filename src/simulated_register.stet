@@ -26,7 +26,7 @@ pub unique type Archive {
   late_records: List<Record> = [],  // They arrive just after the next question has been answered.
 }
 
-pub shared port Clerk = Archive { respond, last_records }
+pub shared port Clerk = Archive { respond, all_records }
 
 // Passes each call on to the Clerk, after a delay. A silence lasts until the caller gives up.
 pub data Connection { delay: Duration }
@@ -41,9 +41,9 @@ pub Connection is Register {
     :timed_out
   }
 
-  fn last_records(self) -> Register.last_records {
+  fn all_records(self) -> Register.all_records {
     if tasks.sleep(@delay) is not :woke { return :timed_out }
-    if Clerk.last_records() is some(records) { return :ok(records) }
+    if Clerk.all_records() is some(records) { return :ok(records) }
 
     _ = tasks.sleep(forever)
     :timed_out
@@ -80,18 +80,8 @@ fn Archive.respond(edit self, request: Request) -> List<Answer>? fails error.Err
 }
 
 // Returns none for silence.
-fn Archive.last_records(edit self) -> List<Record>? {
-  if @stays_silent() { return none }
-
-  var lasts = Map<(Text, Int), Record>()
-  for _, record in @records {
-    series = record.document.series()
-    if (lasts.get(series)?.document.number else 0) < record.document.number {
-      lasts[series] = record
-    }
-  }
-
-  lasts.values()
+fn Archive.all_records(edit self) -> List<Record>? {
+  if @stays_silent() { none } else { @records.values() }
 }
 
 fn Archive.stays_silent(edit self) -> Bool { @rng.below(100) < @behavior.silence_percent }
