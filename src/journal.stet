@@ -1,5 +1,6 @@
 // Saves what happens to numbers, and rebuilds the offices' books from it.
 import bytes { Bytes }
+import error
 import io
 import time { YearMonth }
 import server/wal
@@ -35,6 +36,10 @@ pub fn open(folder: Path) -> (Journal, Map<Text, Book>) {
 // Reads the books as they stand, even while a worker is running.
 pub fn load(folder: Path) -> Map<Text, Book> {
   claim if succeeds { book.are_filed_by_office(result) }
+
+  // It never gives way to a worker, and takes no lock that could hold one up.
+  claim not fails error.Error { cause: :busy, .. }
+  claim never uses files except [files.read]
 
   var books = Map<Text, Book>()
   wal.read(folder, log_name, page => replay(edit books, page))
