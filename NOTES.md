@@ -18,6 +18,7 @@ None.
 12. Once a reversal is issued, nothing is owed on its invoice, in either fee or VAT.
 13. No credit note or reversal gets a number if an invoice on an earlier line of its input was rejected only for reusing its invoice's id.
 14. Nothing is numbered or closed unless the register holds every number that the journal calls issued or cancelled, with the same document and outcome.
+15. A worker that starts, runs or stops never makes `journal` or `vat` fail.
 
 ## Other rules
 - Any well-formed office code opens a series, even a mistyped one. There's no list of offices.

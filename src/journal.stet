@@ -2,6 +2,7 @@
 import bytes { Bytes }
 import error
 import io
+import tasks
 import time { YearMonth }
 import server/wal
 import ./book { Book, Document, Outcome }
@@ -38,9 +39,19 @@ pub fn load(folder: Path) -> Map<Text, Book> {
   claim if succeeds { book.are_filed_by_office(result) }
 
   // It never gives way to a worker, and takes no lock that could hold one up.
-  claim not fails error.Error { cause: :busy, .. }
+  claim never fails error.Error { cause: :busy, .. }
   claim never uses files except [files.read]
 
+  loop {
+    return read_books(folder) catch error.Error { cause: :busy, .. } {
+      // A worker that's starting has trimmed or copied what was being read.
+      _ = tasks.sleep(1ms)
+      continue
+    }
+  }
+}
+
+fn read_books(folder: Path) -> Map<Text, Book> {
   var books = Map<Text, Book>()
   wal.read(folder, log_name, page => replay(edit books, page))
   books
