@@ -1,6 +1,9 @@
-// Runs `journal` and `vat` beside a worker, on a simulated machine.
+// Reads the journal beside a worker, or with files missing, on a simulated machine.
 import tasks
-import server/scenarios { becomes_true, check_concurrent, power_loss, run_command, start_command }
+import server/scenarios {
+  CommandResult, becomes_true, check_concurrent, power_loss, remove_file, run_command,
+  start_command, write_file,
+}
 import ./main
 import ./samples { invoice_line }
 
@@ -47,5 +50,26 @@ test "journal and vat print, however their steps mix with those of several worke
         }),
       ),
     )
+  })
+}
+
+fn lacks(name: Str) -> CommandResult {
+  CommandResult {
+    exit_code: 2,
+    stderr: "docnum: {name} is missing from that folder, but the journal's other file is there\n",
+  }
+}
+
+test "a journal that lacks its unused file isn't said not to be there" with scenarios {
+  with_invoice(false, () => {
+    remove_file("books/journal.1")
+    expect run_command("journal books") == lacks("journal.1")
+  })
+}
+
+test "nor is one that has only its unused file" with scenarios {
+  scenarios.run(main.main, autostart: false, () => {
+    write_file("books/journal.1", "\n{"-".repeat(62)}\n")
+    expect run_command("vat books TLN1 2026-12") == lacks("journal.0")
   })
 }
