@@ -1,5 +1,5 @@
 // Copies of the logs in the folder `books`, for tests that restore the wrong one.
-import server/scenarios { read_file_bytes, remove_file, write_file }
+import server/scenarios { main_host, read_file_bytes, remove_file, write_file }
 
 pub type Kept = journal | register
 
@@ -16,3 +16,5 @@ pub fn Backup.restore(self) {
     if saved is some(contents) { write_file(path, contents) } else { remove_file(path) }
   }
 }
+
+pub fn all_files() -> Map<Text, List<u8>> { main_host().edit_disk(disk => copy disk.files) }

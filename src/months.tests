@@ -1,9 +1,9 @@
 // Runs the commands for a month's VAT on a simulated machine, whose date is 2027-03-01.
 import server/scenarios {
-  CommandResult, becomes_true, check_all_or_nothing, check_concurrent, main_host, power_loss,
-  run_command, start_command,
+  CommandResult, becomes_true, check_all_or_nothing, check_concurrent, power_loss, run_command,
+  start_command,
 }
-import ./backups { Kept, back_up }
+import ./backups { Kept, all_files, back_up }
 import ./main
 import ./samples { credit_line, invoice_line }
 
@@ -27,8 +27,6 @@ fn december(state: Str) -> CommandResult {
 fn refusal(exit_code: Int, message: Str) -> CommandResult {
   CommandResult { exit_code, stderr: "docnum: {message}\n" }
 }
-
-fn all_files() -> Map<Text, List<u8>> { main_host().edit_disk(disk => copy disk.files) }
 
 test "vat changes no file, and works while a worker keeps close out" with scenarios {
   with_invoice(() => {

@@ -4,6 +4,7 @@ import server/scenarios {
   CommandResult, becomes_true, check_concurrent, power_loss, remove_file, run_command,
   start_command, write_file,
 }
+import ./backups { all_files }
 import ./main
 import ./samples { invoice_line }
 
@@ -71,5 +72,29 @@ test "nor is one that has only its unused file" with scenarios {
   scenarios.run(main.main, autostart: false, () => {
     write_file("books/journal.1", "\n{"-".repeat(62)}\n")
     expect run_command("vat books TLN1 2026-12") == lacks("journal.0")
+  })
+}
+
+test "whichever files are missing, the user is told just that, and nothing changes" with scenarios {
+  with_invoice(each(true, false), () => {
+    // After a kill, this moves the documents to the other file.
+    expect run_command("issue books").exit_code == 0
+
+    missing = ["journal.0", "journal.1"].filter(_ => each(true, false))
+    for name in missing { remove_file("books/{name}") }
+    if each(true, false) { remove_file("books/register.1") }
+
+    files = all_files()
+    for command in ["journal books", "vat books TLN 2026-12", "close books TLN 2026-12"] {
+      ran = run_command(command)
+      match missing {
+        [] => expect ran.exit_code == 0
+        [name] => expect ran == lacks(name)
+        else => expect ran
+          == CommandResult { exit_code: 2, stderr: "docnum: there's no journal in that folder\n" }
+      }
+
+      expect missing.is_empty() or all_files() == files
+    }
   })
 }
