@@ -57,6 +57,12 @@ fn read_books(folder: Path) -> Map<Text, Book> {
   books
 }
 
+// Returns the names of those of its two files that aren't there. It looks for them in the opposite
+// order to that in which a new worker creates them, so that the answer was true at some moment.
+pub fn missing_files(folder: Path) -> List<Text> {
+  ["{log_name}.1", "{log_name}.0"].filter(name => io.stat("{folder}/{name}") is none)
+}
+
 // Returns once all that has been read is on disk. A writer that's killed before its sync leaves
 // events that can be read, and that a power cut would still undo.
 pub fn sync(folder: Path) {

@@ -82,11 +82,13 @@ table Exit        | code: u8 {
   unsettled       | 3
 }
 
-type NotFound = journal | office(Text)
+type NotFound = journal | journal_file(name: Text) | office(Text)
 
 fn NotFound.message(self) -> Text {
   match self {
     :journal => "there's no journal in that folder"
+    :journal_file(name) =>
+      "{name} is missing from that folder, but the journal's other file is there"
     :office(code) => "{code} has no numbers in that folder"
   }
 }
@@ -121,6 +123,7 @@ fn issue(options: Issue) -> Exit {
 }
 
 fn load_books(folder: Path) -> Map<Text, Book> {
+  if journal.missing_files(folder) is [name] { fail NotFound.journal_file(name) }
   journal.load(folder) catch error.Error { cause: :missing, .. } { fail NotFound.journal }
 }
 

@@ -8,14 +8,14 @@ import ./backups { all_files }
 import ./main
 import ./samples { invoice_line }
 
-// The folder `books` starts with one invoice. If its worker was killed, the next copies the journal
+// The folder `books` starts with one invoice. If its worker lost power, the next copies the journal
 // from one of its files to the other.
-fn with_invoice(was_killed: Bool, scene: fn()) {
+fn with_invoice(loses_power: Bool, scene: fn()) {
   scenarios.run(main.main, autostart: false, () => {
     worker = start_command("issue books")
     worker.type_text(invoice_line("a"))
     expect becomes_true(5s, () => worker.stdout().contains("issued"))
-    if was_killed { power_loss() } else { worker.close_input() }
+    if loses_power { power_loss() } else { worker.close_input() }
     _ = worker.wait_for_exit(5s)
     scene()
   })
@@ -77,12 +77,14 @@ test "nor is one that has only its unused file" with scenarios {
 
 test "whichever files are missing, the user is told just that, and nothing changes" with scenarios {
   with_invoice(each(true, false), () => {
-    // After a kill, this moves the documents to the other file.
+    // After a power cut, this moves the documents to the other file.
     expect run_command("issue books").exit_code == 0
 
     missing = ["journal.0", "journal.1"].filter(_ => each(true, false))
     for name in missing { remove_file("books/{name}") }
-    if each(true, false) { remove_file("books/register.1") }
+
+    // Opening the register would make this again.
+    if not missing.is_empty() and each(true, false) { remove_file("books/register.1") }
 
     files = all_files()
     for command in ["journal books", "vat books TLN 2026-12", "close books TLN 2026-12"] {
