@@ -30,8 +30,7 @@ test "each year has its own series, whose dates hold when the clock goes back" {
 
 test "a clock that's years ahead doesn't spoil this year's dates" {
   var book = Book.new("TLN")
-  recent = samples.prepared(samples.invoice_line("a").replace("2026-", "2098-"))
-  expect book.offer(recent, "2099-01-01") == "TLN-2099-00001 2099-01-01 124.00"
+  expect book.offer(served("a", "2098-12-30"), "2099-01-01") == "TLN-2099-00001 2099-01-01 124.00"
   expect book.offer(invoice("b")) == "TLN-2027-00001 2027-01-08 124.00"
 }
 
@@ -55,8 +54,7 @@ test "a credit note waits until its invoice is issued, and isn't dated before it
 
 test "a credit note in a later year gives back the VAT that its invoice charged" {
   var book = Book.new("TLN")
-  line = samples.invoice_line("a").replace("2026-12-30", "2025-06-30")
-  expect book.offer(samples.prepared(line), "2025-07-01") == "TLN-2025-00001 2025-07-01 122.00"
+  expect book.offer(served("a", "2025-06-30"), "2025-07-01") == "TLN-2025-00001 2025-07-01 122.00"
   book.settle(:issued)
   expect book.offer(credit("c", "a", "50")) == "TLN-2027-00001 2027-01-08 61.00"
 }
@@ -133,8 +131,7 @@ test "a recent service is billed, but not with a slip in its decade or century" 
   typed = "{year - years_back}"
   (place, digit) = (each(0..3), each(0..10))
   retyped = "{typed[..place]}{digit}{typed[place + 1..]}"
-  line = samples.invoice_line("a").replace("2026-12-30", "{retyped}-01-01")
-  decision = Book.new("TLN").decide(samples.prepared(line), date("{year}-12-31"))
+  decision = Book.new("TLN").decide(served("a", "{retyped}-01-01"), date("{year}-12-31"))
   expect (decision is :number(_)) == (retyped == typed)
 }
 

@@ -186,7 +186,7 @@ test "an earlier run's pending numbers go out before anything new is numbered" {
 }
 
 test "a flawed credit note is rejected at once, though another is waiting for the same invoice" {
-  flawed = credit_line("y", "a", "1").replace("Overcharged", "\u{200b}")
+  flawed = credit_line("y", "a", "1", reason: "\u{200b}")
   var desks = desks_with([credit_line("x", "a", "1"), flawed])
   expect desks.messages() == [`rejected line 2: "reason": must not be blank`]
 }

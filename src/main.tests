@@ -223,14 +223,12 @@ test "an id that's pasted with something invisible doesn't bill or credit again"
   })
 }
 
-fn invoice_served(id: Str, date: Str) -> Text { invoice_line(id).replace("2026-12-30", date) }
-
 test "a mistyped service year isn't billed at that year's rate" with scenarios {
   with_tool(() => {
     command = "issue books --today 2027-01-08"
-    mistyped = invoice_served("a1", "2006-12-30")
-      + invoice_served("a2", "0027-01-05")
-      + invoice_served("a3", "2023-12-31")
+    mistyped = invoice_line("a1", service_date: "2006-12-30")
+      + invoice_line("a2", service_date: "0027-01-05")
+      + invoice_line("a3", service_date: "2023-12-31")
     rejected = run_command(command, input: mistyped)
     expect rejected.exit_code == 1
     expect rejected.stdout
@@ -238,7 +236,8 @@ test "a mistyped service year isn't billed at that year's rate" with scenarios {
         .filled_by(3, at => "rejected line {at + 1}: its service date is before 2024\n")
         .join("")
 
-    corrected = invoice_served("a1", "2026-12-30") + invoice_served("a3", "2024-01-01")
+    corrected = invoice_line("a1", service_date: "2026-12-30")
+      + invoice_line("a3", service_date: "2024-01-01")
     expect run_command(command, input: corrected) == CommandResult {
       stdout: "issued TLN-2027-00001, invoice a1, 124.00 EUR\n"
         + "issued TLN-2027-00002, invoice a3, 122.00 EUR\n",
@@ -249,7 +248,7 @@ test "a mistyped service year isn't billed at that year's rate" with scenarios {
 test "an invoice whose service has since become too old is a repeat, and can be credited"
     with scenarios {
   with_tool(() => {
-    line = invoice_served("a1", "2023-01-01")
+    line = invoice_line("a1", service_date: "2023-01-01")
     expect run_command("issue books --today 2026-12-31", input: line).stdout
       == "issued TLN-2026-00001, invoice a1, 120.00 EUR\n"
     expect run_command(

@@ -5,7 +5,7 @@ import server/scenarios {
 }
 import ./backups { Kept, all_files, back_up }
 import ./main
-import ./samples { credit_line, invoice_line }
+import ./samples { credit_line, deed, invoice_line }
 
 // The folder `books` starts with an invoice for a service in December 2026.
 fn with_invoice(scene: fn()) {
@@ -111,7 +111,7 @@ test "a pending number stops only the closings that would hold it, until it's se
     with scenarios {
   with_invoice(() => {
     // With this seed, the register answers only the opening question.
-    line = invoice_line("b").replace("2026-12-30", "2027-01-31")
+    line = invoice_line("b", service_date: "2027-01-31")
     expect run_command("issue books --silence 50 --seed 2 --tries 2", input: line).exit_code == 3
     for month in ["2027-01", "2027-02"] {
       expect run_command("close books TLN {month}")
@@ -145,10 +145,6 @@ test "nothing is closed if the register is silent, or it or the journal is an ol
     expect stale.stderr.ends_with("is the {kept.name} an old copy?\n")
     expect run_command("vat books TLN 2026-12") == december("open")
   })
-}
-
-fn deed(id: Str, service_date: Str, price: Str, client: Str = "Mari Tamm") -> Text {
-  invoice_line(id, price, "TLN1", client).replace("2026-12-30", service_date)
 }
 
 test "a declared month stays as it was, and what comes later counts in the next" with scenarios {

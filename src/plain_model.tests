@@ -12,7 +12,7 @@ pub type Kind =
 pub fn Sample.line(self) -> Text {
   match @kind {
     :invoice(client, service_date) =>
-      invoice_line(@id, euros(@cents), @office, client).replace("2026-12-30", service_date)
+      invoice_line(@id, euros(@cents), @office, client, service_date)
     :credit_note(invoice) => credit_line(@id, invoice, euros(@cents), @office)
     :reversal(invoice) => reversal_line(@id, invoice, @office)
   }

@@ -66,8 +66,12 @@ fn journal_with(field: Field, text: Str) -> Text {
     client: if field is :client { text } else { "Mari" },
   )
   odd = samples.prepared(line)
-  note = samples.credit_line(if field is :credit_id { text } else { "x" }, odd.draft.id(), "1")
-    .replace("Overcharged", if field is :reason { text } else { "Overcharged" })
+  note = samples.credit_line(
+    if field is :credit_id { text } else { "x" },
+    odd.draft.id(),
+    "1",
+    reason: if field is :reason { text } else { "Overcharged" },
+  )
 
   var tallinn = Book.new("TLN")
   tallinn.record(odd, "2027-01-08", :issued)

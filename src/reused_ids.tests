@@ -1,11 +1,7 @@
 // Sends the real main invoices whose ids are in use, and credit notes that name those ids.
 import server/scenarios { CommandResult, run_command }
 import ./main
-import ./samples { credit_line, invoice_line, reversal_line }
-
-fn deed(id: Str, client: Str, service_date: Str, price: Str, office: Str = "TLN1") -> Text {
-  invoice_line(id, price, office, client).replace("2026-12-30", service_date)
-}
+import ./samples { credit_line, deed, reversal_line }
 
 fn credit(id: Str, invoice_id: Str, price: Str) -> Text {
   credit_line(id, invoice_id, price, "TLN1")
@@ -13,16 +9,16 @@ fn credit(id: Str, invoice_id: Str, price: Str) -> Text {
 
 fn reversal(id: Str, invoice_id: Str) -> Text { reversal_line(id, invoice_id, "TLN1") }
 
-fn maris_17() -> Text { deed("17", "Mari Tamm", "2026-03-05", "500") }
+fn maris_17() -> Text { deed("17", "2026-03-05", "500", "Mari Tamm") }
 
-fn peeters_17() -> Text { deed("17", "Peeter Kask", "2027-01-05", "100") }
+fn peeters_17() -> Text { deed("17", "2027-01-05", "100", "Peeter Kask") }
 
 // The folder `books` starts with the invoices 17, 18 and 19 of 2026, and a credit note on 18.
 fn with_last_year(scene: fn()) {
   scenarios.run(main.main, autostart: false, () => {
     lines = maris_17()
-      + deed("18", "Jaan Mets", "2026-03-05", "200")
-      + deed("19", "Anu Lepp", "2026-03-05", "40")
+      + deed("18", "2026-03-05", "200", "Jaan Mets")
+      + deed("19", "2026-03-05", "40", "Anu Lepp")
       + credit("c1", "18", "50")
     ran = run_command("issue books --today 2026-03-05", input: lines)
     expect ran.exit_code == 0 and ran.stdout == """
@@ -74,7 +70,7 @@ test "after an invoice is rejected for its id, the one that has the id isn't cre
 test "a credit note that's a repeat, or whose own id is in use, is still told so" with scenarios {
   with_last_year(() => {
     expect issue([
-      deed("18", "Liis Saar", "2027-01-05", "80"),
+      deed("18", "2027-01-05", "80", "Liis Saar"),
       credit("c1", "18", "50"),
       reversal("r18", "18"),
       reversal("c1", "18"),
@@ -99,7 +95,7 @@ test "other ids, and that id in other offices, can still be credited" with scena
     ])
 
     in_tartu = [
-      deed("17", "Kati Oja", "2027-01-05", "10", "TRT2"),
+      deed("17", "2027-01-05", "10", "Kati Oja", "TRT2"),
       reversal_line("r17", "17", "TRT2"),
     ]
     expect issue([peeters_17()] + in_tartu, "--delay 200ms") == printed(1, [
@@ -114,11 +110,11 @@ test "a credit note on an earlier line is issued, even if it's still waiting" wi
   with_last_year(() => {
     lines = [
       credit("early", "20", "1"),
-      deed("20", "Mari Tamm", "2027-01-05", "10"),
+      deed("20", "2027-01-05", "10", "Mari Tamm"),
       credit("between", "20", "2"),
-      deed("20", "Peeter Kask", "2027-01-05", "10"),
+      deed("20", "2027-01-05", "10", "Peeter Kask"),
       credit("late", "20", "3"),
-      deed("20", "Liis Saar", "2027-01-05", "10"),
+      deed("20", "2027-01-05", "10", "Liis Saar"),
     ]
     expect issue(lines, "--batch {each(1, 100)}").stdout.lines().sorted() == [
       "issued TLN1-2027-00001, invoice 20, 12.40 EUR",
@@ -133,10 +129,10 @@ test "a credit note on an earlier line is issued, even if it's still waiting" wi
 
 test "an invoice that has another fault too stops no credit note" with scenarios {
   faulty = each(
-    deed("17", "Peeter Kask", "2027-01-10", "100"),
-    deed("17", "Peeter Kask", "2023-12-31", "100"),
-    deed("17", "Peeter Kask", "2027-01-05", "0"),
-    deed("17", "\u{200b}", "2027-01-05", "100"),
+    deed("17", "2027-01-10", "100", "Peeter Kask"),
+    deed("17", "2023-12-31", "100", "Peeter Kask"),
+    deed("17", "2027-01-05", "0", "Peeter Kask"),
+    deed("17", "2027-01-05", "100", "\u{200b}"),
   )
   with_last_year(() => {
     expect issue([faulty, reversal("r17", "17")]).stdout.lines()[1..]
@@ -146,7 +142,7 @@ test "an invoice that has another fault too stops no credit note" with scenarios
 
 test "a fault in a credit note's own fields is told first" with scenarios {
   with_last_year(() => {
-    blank = reversal("r17", "17").replace("Wrong client", "\u{200b}")
+    blank = reversal_line("r17", "17", "TLN1", reason: "\u{200b}")
     expect issue([peeters_17(), blank, credit("c17", "17", "0")]).stdout.lines().sorted() == [
       in_use(1, "TLN1-2026-00001"),
       `rejected line 2: "reason": must not be blank`,

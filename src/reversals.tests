@@ -4,7 +4,7 @@ import ./main
 import ./samples { credit_line, invoice_line, reversal_line }
 
 fn reversal(id: Str, invoice_id: Str, reason: Str = "Wrong client") -> Text {
-  reversal_line(id, invoice_id, "TLN1").replace("Wrong client", reason)
+  reversal_line(id, invoice_id, "TLN1", reason)
 }
 
 test "a reversal is issued, repeated, declared and printed as a credit note is" with scenarios {
@@ -48,9 +48,7 @@ test "a reversal is issued, repeated, declared and printed as a credit note is" 
         + "skipped line 2: it repeats TLN1-2027-00002\n",
     }
 
-    same_sum = credit_line("r1", "a2", "32.55", "TLN1")
-      .replace("Overcharged", "Wrong client")
-      .replace("Deed", "Power of attorney")
+    same_sum = credit_line("r1", "a2", "32.55", "TLN1", "Wrong client", "Power of attorney")
     rejected = run_command(
       "issue books --today 2027-01-09",
       input: same_sum + reversal("r4", "r1", "Sent in error") + reversal("r5", "a9"),

@@ -24,27 +24,57 @@ pub fn invoice_line(
   price: Str = "100",
   office: Str = "TLN",
   client: Str = "Mari",
+  service_date: Str = "2026-12-30",
+  description: Str = "Deed",
 ) -> Text {
-  `{"type":"invoice","service_date":"2026-12-30",`
-    + "\"office\":\"{office}\",\"id\":\"{id}\",\"client\":\"{client}\",{items(price)}}\n"
+  `{"type":"invoice",`
+    + "\"service_date\":\"{service_date}\",\"office\":\"{office}\",\"id\":\"{id}\","
+    + "\"client\":\"{client}\",{items(description, price)}}\n"
 }
 
-pub fn credit_line(id: Str, invoice_id: Str, price: Str, office: Str = "TLN") -> Text {
-  `{"type":"credit_note","reason":"Overcharged",`
-    + "\"office\":\"{office}\",\"id\":\"{id}\",\"invoice\":\"{invoice_id}\",{items(price)}}\n"
+// An invoice's line, for the tests that spell out an office's history.
+pub fn deed(
+  id: Str,
+  service_date: Str,
+  price: Str,
+  client: Str = "Mari Tamm",
+  office: Str = "TLN1",
+) -> Text {
+  invoice_line(id, price, office, client, service_date)
 }
 
-pub fn reversal_line(id: Str, invoice_id: Str, office: Str = "TLN") -> Text {
-  `{"type":"reversal","reason":"Wrong client",`
-    + "\"office\":\"{office}\",\"id\":\"{id}\",\"invoice\":\"{invoice_id}\"}\n"
+pub fn credit_line(
+  id: Str,
+  invoice_id: Str,
+  price: Str,
+  office: Str = "TLN",
+  reason: Str = "Overcharged",
+  description: Str = "Deed",
+) -> Text {
+  `{"type":"credit_note",`
+    + "\"reason\":\"{reason}\",\"office\":\"{office}\",\"id\":\"{id}\","
+    + "\"invoice\":\"{invoice_id}\",{items(description, price)}}\n"
 }
 
-fn items(price: Str) -> Text { `"items":[{"description":"Deed","price":` + price + "}]" }
+pub fn reversal_line(
+  id: Str,
+  invoice_id: Str,
+  office: Str = "TLN",
+  reason: Str = "Wrong client",
+) -> Text {
+  `{"type":"reversal",`
+    + "\"reason\":\"{reason}\",\"office\":\"{office}\",\"id\":\"{id}\","
+    + "\"invoice\":\"{invoice_id}\"}\n"
+}
+
+fn items(description: Str, price: Str) -> Text {
+  "\"items\":[\{\"description\":\"{description}\",\"price\":{price}}]"
+}
 
 pub fn invoice(id: Str, price: Str = "100") -> Prepared { prepared(invoice_line(id, price)) }
 
 pub fn served(id: Str, service_date: Str, price: Str = "100") -> Prepared {
-  prepared(invoice_line(id, price).replace("2026-12-30", service_date))
+  prepared(invoice_line(id, price, service_date: service_date))
 }
 
 pub fn credit(id: Str, invoice_id: Str, price: Str) -> Prepared {

@@ -155,12 +155,13 @@ test "whatever a journal can hold is settled, and is a repeat on any day" (
   service_year: PastYear,
   today: time.Date,
 ) {
-  invoice = invoice_line(id.of("a"), client: client.of("Mari"))
-    .replace("2026-", "{service_year.zero_pad(4)}-")
-    .replace("Deed", description.of("Deed"))
-
-  note = credit_line(note_id.of("note"), id.of("a"), "100")
-    .replace("Overcharged", reason.of("Overcharged"))
+  invoice = invoice_line(
+    id.of("a"),
+    client: client.of("Mari"),
+    service_date: "{service_year.zero_pad(4)}-12-30",
+    description: description.of("Deed"),
+  )
+  note = credit_line(note_id.of("note"), id.of("a"), "100", reason: reason.of("Overcharged"))
 
   number_unchecked(invoice, 1, client.of("Mari"))
   write_drafts([invoice])
@@ -185,7 +186,8 @@ test "an invoice that today's checks would reject can be reversed" (
 test "a flawed draft is a repeat only if that very draft has a number, even a cancelled one" {
   line = invoice_line("\u{200b}", client: "Nobody")
   number_unchecked(line, client: "Nobody")
-  write_drafts([invoice_line("\u{200b}"), line.replace("TLN", "TRT"), line])
+  in_tartu = invoice_line("\u{200b}", office: "TRT", client: "Nobody")
+  write_drafts([invoice_line("\u{200b}"), in_tartu, line])
   expect work().sorted() == [
     "cancelled TLN-2027-00001, invoice \u{200b}: the register refused it: who?",
     `rejected line 1: "id": must not be blank`,
