@@ -1,12 +1,6 @@
 import ./book { Outcome }
 import ./fake_register { FakeRegister }
-import ./samples
-
-fn document(id: Str, number: Size) -> Document {
-  :number(first) = Book.new("TLN").decide(samples.invoice(id), samples.date("2027-01-08"))
-    else panic("it's a good draft")
-  Document { ..first, number }
-}
+import ./samples { document, record }
 
 // Compares a book in which only `c` is pending with a register that has its earlier numbers, and
 // ends with that document.
@@ -52,12 +46,9 @@ fn two_books() -> Map<Text, Book> {
     edit office_book = books.get_or_insert(office, Book.new(office))
     for at in 0..6 {
       draft = samples.prepared(samples.invoice_line("i{at}", office: office))
-      today = samples.date(if at < 3 { "2026-12-31" } else { "2027-01-01" })
-      :number(next) = office_book.decide(draft, today) else panic("it's a good draft")
-      office_book.add(next)
-      if at < 4 {
-        office_book.settle(if at % 2 == 0 { :issued } else { :cancelled("why") })
-      }
+      today = if at < 3 { "2026-12-31" } else { "2027-01-01" }
+      outcome: Outcome = if at % 2 == 0 { :issued } else { :cancelled("why") }
+      record(edit office_book, draft, today, if at < 4 { outcome } else { none })
     }
   }
 

@@ -1,14 +1,8 @@
 import system { FakeDisk }
 import ./book { Entry }
-import ./samples
+import ./samples { document }
 
 with Fs, Disk, FileInfo, FileControl = FakeDisk.new()
-
-fn document(id: Str, number: Size) -> Document {
-  :number(first) = Book.new("TLN").decide(samples.invoice(id), samples.date("2027-01-08"))
-    else panic("it's a good draft")
-  Document { ..first, number }
-}
 
 fn save_all(events: List<Event>) {
   var journal = open("books").0

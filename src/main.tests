@@ -1,9 +1,8 @@
 // These tests run the real main on a simulated machine, whose date is 2027-03-01.
 import tasks
-import server/scenarios {
-  CommandResult, becomes_true, power_loss, remove_file, run_command, start_command,
-}
+import server/scenarios { CommandResult, power_loss, remove_file, run_command }
 import ./backups { back_up }
+import ./commands { start_worker }
 import ./samples { credit_line, invoice_line }
 
 fn with_tool(scene: fn()) {
@@ -128,9 +127,7 @@ test "after a kill, a power cut or a bad disk, running again completes the serie
 
 test "a second worker is kept out, but the journal can be read meanwhile" with scenarios {
   with_tool(() => {
-    first = start_command("issue books")
-    first.type_text(invoice_line("a"))
-    expect becomes_true(5s, () => first.stdout().contains("issued"))
+    first = start_worker(invoice_line("a"))
     second = run_command("issue books", input: invoice_line("b"))
     expect second.exit_code == 2 and second.stdout == ""
     expect printed_numbers() == ["TLN-2027-00001 a"]

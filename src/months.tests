@@ -1,14 +1,14 @@
 // Runs the commands for a month's VAT on a simulated machine, whose date is 2027-03-01.
 import server/scenarios {
-  CommandResult, becomes_true, check_all_or_nothing, check_concurrent, power_loss, run_command,
-  start_command,
+  CommandResult, check_all_or_nothing, check_concurrent, power_loss, run_command,
 }
 import ./backups { Kept, all_files, back_up }
+import ./commands { refusal, start_worker }
 import ./main
 import ./samples { credit_line, deed, invoice_line }
 
 // The folder `books` starts with an invoice for a service in December 2026.
-fn with_invoice(scene: fn()) {
+fn with_december_invoice(scene: fn()) {
   scenarios.run(main.main, autostart: false, () => {
     expect run_command("issue books --today 2026-12-30", input: invoice_line("a")).exit_code == 0
     scene()
@@ -24,19 +24,13 @@ fn december(state: Str) -> CommandResult {
   }
 }
 
-fn refusal(exit_code: Int, message: Str) -> CommandResult {
-  CommandResult { exit_code, stderr: "docnum: {message}\n" }
-}
-
 test "vat changes no file, and works while a worker keeps close out" with scenarios {
-  with_invoice(() => {
+  with_december_invoice(() => {
     files = all_files()
     expect run_command("vat books TLN 2026-12") == december("open")
     expect all_files() == files
 
-    worker = start_command("issue books")
-    worker.type_text(invoice_line("a", office: "TRT"))
-    expect becomes_true(5s, () => worker.stdout().contains("issued"))
+    worker = start_worker(invoice_line("a", office: "TRT"))
     closed = run_command("close books TLN 2026-12")
     expect closed.exit_code == 2 and closed.stdout == "" and closed.stderr != ""
     expect run_command("vat books TLN 2026-12") == december("open")
@@ -48,7 +42,7 @@ test "vat changes no file, and works while a worker keeps close out" with scenar
 
 test "a bad month, office or folder exits with 2, and creates nothing" with scenarios {
   command = each("vat", "close")
-  with_invoice(() => {
+  with_december_invoice(() => {
     files = all_files()
     for month in ["2026-13", "2026-00", "2026-1", "2026-12-01", "12"] {
       ran = run_command("{command} books TLN {month}")
@@ -67,7 +61,7 @@ test "a bad month, office or folder exits with 2, and creates nothing" with scen
 }
 
 test "a month that has ended is closed with all before it, for that office alone" with scenarios {
-  with_invoice(() => {
+  with_december_invoice(() => {
     _ = run_command("issue books", input: invoice_line("a", office: "TRT"))
     journal = run_command("journal books")
     for today in ["2025-12-31", "2026-12-31"] {
@@ -86,7 +80,7 @@ test "a month that has ended is closed with all before it, for that office alone
 }
 
 test "closing a closed month just prints it" with scenarios {
-  with_invoice(() => {
+  with_december_invoice(() => {
     for options in ["--today 2027-01-01", "--today 2026-12-31", "--silence 100"] {
       expect run_command("close books TLN 2026-12 {options}") == december("closed")
     }
@@ -94,11 +88,9 @@ test "closing a closed month just prints it" with scenarios {
 }
 
 test "a worker keeps close out even if the month is closed already" with scenarios {
-  with_invoice(() => {
+  with_december_invoice(() => {
     expect run_command("close books TLN 2026-12") == december("closed")
-    worker = start_command("issue books")
-    worker.type_text(invoice_line("b"))
-    expect becomes_true(5s, () => worker.stdout().contains("issued"))
+    worker = start_worker(invoice_line("b"))
     again = run_command("close books TLN 2026-12")
     expect again.exit_code == 2 and again.stdout == ""
 
@@ -109,7 +101,7 @@ test "a worker keeps close out even if the month is closed already" with scenari
 
 test "a pending number stops only the closings that would hold it, until it's settled"
     with scenarios {
-  with_invoice(() => {
+  with_december_invoice(() => {
     // With this seed, the register answers only the opening question.
     line = invoice_line("b", service_date: "2027-01-31")
     expect run_command("issue books --silence 50 --seed 2 --tries 2", input: line).exit_code == 3
@@ -129,7 +121,7 @@ test "a pending number stops only the closings that would hold it, until it's se
 test "nothing is closed if the register is silent, or it or the journal is an old copy"
     with scenarios {
   kept = each(Kept.all)
-  with_invoice(() => {
+  with_december_invoice(() => {
     silent = run_command(
       "close books TLN 2026-12 --silence 100 --tries 2 --timeout 5s --delay 0s --seed 1"
     )
@@ -217,7 +209,7 @@ test "a declared month stays as it was, and what comes later counts in the next"
 
 test "a closing is saved whole or not at all" with scenarios {
   set_time_limit(120s)
-  with_invoice(() => {
+  with_december_invoice(() => {
     // A power cut can drop the padding that ends the register's log, so `issue` checks that log.
     check_all_or_nothing(
       "close books TLN 2026-12",
@@ -230,7 +222,7 @@ test "a closing is saved whole or not at all" with scenarios {
 test "a month that was printed as closed stays so, even if the closing crashed" with scenarios {
   set_time_limit(120s)
   command = each("vat", "close")
-  with_invoice(() => {
+  with_december_invoice(() => {
     first = simulate(() => run_command("close books TLN 2026-12"))
     seen = run_command("{command} books TLN 2026-12")
     power_loss()
@@ -243,7 +235,7 @@ test "a month that was printed as closed stays so, even if the closing crashed" 
 }
 
 test "vat doesn't show a closing that a power cut can undo" with scenarios {
-  with_invoice(() => {
+  with_december_invoice(() => {
     killed = simulate(replay: "crash(Disk.sync, 3)", () => run_command("close books TLN 2026-12"))
     expect killed.stdout == "" and run_command("vat books TLN 2026-12") == december("closed")
     power_loss()
@@ -253,7 +245,7 @@ test "vat doesn't show a closing that a power cut can undo" with scenarios {
 
 test "an invoice that's sent during a closing is either in the month or late" with scenarios {
   set_time_limit(120s)
-  with_invoice(() => {
+  with_december_invoice(() => {
     check_concurrent(
       "close books TLN 2026-12",
       each("issue books", "close books TLN 2027-01"),

@@ -1,20 +1,18 @@
 // Reads the journal beside a worker, or with files missing, on a simulated machine.
 import tasks
 import server/scenarios {
-  CommandResult, becomes_true, check_concurrent, power_loss, remove_file, run_command,
-  start_command, write_file,
+  CommandResult, check_concurrent, power_loss, remove_file, run_command, write_file,
 }
 import ./backups { all_files }
+import ./commands { refusal, start_worker }
 import ./main
 import ./samples { invoice_line }
 
 // The folder `books` starts with one invoice. If its worker lost power, the next copies the journal
 // from one of its files to the other.
-fn with_invoice(loses_power: Bool, scene: fn()) {
+fn after_a_worker(loses_power: Bool, scene: fn()) {
   scenarios.run(main.main, autostart: false, () => {
-    worker = start_command("issue books")
-    worker.type_text(invoice_line("a"))
-    expect becomes_true(5s, () => worker.stdout().contains("issued"))
+    worker = start_worker(invoice_line("a"))
     if loses_power { power_loss() } else { worker.close_input() }
     _ = worker.wait_for_exit(5s)
     scene()
@@ -26,7 +24,7 @@ test "vat and a worker both succeed, at whichever step of one the other runs" wi
   set_time_limit(120s)
   (vat, line) = ("vat books TLN 2026-12", invoice_line("b", office: "TRT"))
   is_vat_first = each(true, false)
-  with_invoice(each(true, false), () => {
+  after_a_worker(each(true, false), () => {
     if is_vat_first {
       check_concurrent(vat, "issue books", reads: ["journal books"], second_input: line)
     } else {
@@ -37,7 +35,7 @@ test "vat and a worker both succeed, at whichever step of one the other runs" wi
 
 test "journal and vat print, however their steps mix with those of several workers" with scenarios {
   set_time_limit(120s)
-  with_invoice(each(true, false), () => {
+  after_a_worker(each(true, false), () => {
     readers = ["journal books", "vat books TLN 2026-12"]
     _ = simulate(
       only: [],
@@ -55,14 +53,11 @@ test "journal and vat print, however their steps mix with those of several worke
 }
 
 fn lacks(name: Str) -> CommandResult {
-  CommandResult {
-    exit_code: 2,
-    stderr: "docnum: {name} is missing from that folder, but the journal's other file is there\n",
-  }
+  refusal(2, "{name} is missing from that folder, but the journal's other file is there")
 }
 
 test "a journal that lacks its unused file isn't said not to be there" with scenarios {
-  with_invoice(false, () => {
+  after_a_worker(false, () => {
     remove_file("books/journal.1")
     expect run_command("journal books") == lacks("journal.1")
   })
@@ -76,7 +71,7 @@ test "nor is one that has only its unused file" with scenarios {
 }
 
 test "whichever files are missing, the user is told just that, and nothing changes" with scenarios {
-  with_invoice(each(true, false), () => {
+  after_a_worker(each(true, false), () => {
     // After a power cut, this moves the documents to the other file.
     expect run_command("issue books").exit_code == 0
 
@@ -92,8 +87,7 @@ test "whichever files are missing, the user is told just that, and nothing chang
       match missing {
         [] => expect ran.exit_code == 0
         [name] => expect ran == lacks(name)
-        else => expect ran
-          == CommandResult { exit_code: 2, stderr: "docnum: there's no journal in that folder\n" }
+        else => expect ran == refusal(2, "there's no journal in that folder")
       }
 
       expect missing.is_empty() or all_files() == files

@@ -1,20 +1,12 @@
-import ./book { Outcome }
-import ./drafts { Prepared }
-import ./samples { credit, invoice }
-
-fn Book.record(edit self, prepared: Prepared, today: Str, outcome: Outcome?) {
-  :number(document) = @decide(prepared, samples.date(today)) else panic("it's a good draft")
-  @add(document)
-  if outcome is some(known) { @settle(known) }
-}
+import ./samples { credit, invoice, record }
 
 test "each series has a row for every number, and totals only what was issued" {
   var tallinn = Book.new("TLN")
-  tallinn.record(invoice("a", "1000"), "2026-12-31", :issued)
-  tallinn.record(credit("b", "a", "0.50"), "2027-01-02", :issued)
-  tallinn.record(invoice("c"), "2027-01-02", :cancelled("it was refused"))
-  tallinn.record(invoice("d"), "2027-01-03", :issued)
-  tallinn.record(invoice("e"), "2027-01-03", none)
+  record(edit tallinn, invoice("a", "1000"), "2026-12-31", :issued)
+  record(edit tallinn, credit("b", "a", "0.50"), "2027-01-02", :issued)
+  record(edit tallinn, invoice("c"), "2027-01-02", :cancelled("it was refused"))
+  record(edit tallinn, invoice("d"), "2027-01-03", :issued)
+  record(edit tallinn, invoice("e"), "2027-01-03", none)
   expect render(Map.of_pairs([("TLN", tallinn)])) == """
     Series TLN-2026, in euros
     Number          Date        Document   Client      Net     VAT    Total  Running total  Note
@@ -35,7 +27,7 @@ test "each series has a row for every number, and totals only what was issued" {
 test "a total can be larger than 64 bits" {
   var tallinn = Book.new("TLN")
   for n in 0..100 {
-    tallinn.record(invoice("{n}", "1000000000000000"), "2027-01-08", :issued)
+    record(edit tallinn, invoice("{n}", "1000000000000000"), "2027-01-08", :issued)
   }
 
   expect render(Map.of_pairs([("TLN", tallinn)])).ends_with(" 124000000000000000.00\n")
@@ -44,12 +36,13 @@ test "a total can be larger than 64 bits" {
 test "one very long client doesn't pad every row of its series" {
   var tallinn = Book.new("TLN")
   client = "x".repeat(100_000)
-  tallinn.record(
+  record(
+    edit tallinn,
     samples.prepared(samples.invoice_line("long", client: client)),
     "2027-01-08",
     :issued,
   )
-  for n in 0..100 { tallinn.record(invoice("{n}"), "2027-01-08", :issued) }
+  for n in 0..100 { record(edit tallinn, invoice("{n}"), "2027-01-08", :issued) }
 
   printed = render(Map.of_pairs([("TLN", tallinn)]))
   expect printed.size < 150_000
@@ -74,14 +67,15 @@ fn journal_with(field: Field, text: Str) -> Text {
   )
 
   var tallinn = Book.new("TLN")
-  tallinn.record(odd, "2027-01-08", :issued)
-  tallinn.record(samples.prepared(note), "2027-01-08", :issued)
-  tallinn.record(
+  record(edit tallinn, odd, "2027-01-08", :issued)
+  record(edit tallinn, samples.prepared(note), "2027-01-08", :issued)
+  record(
+    edit tallinn,
     invoice("b"),
     "2027-01-08",
     :cancelled(if field is :refusal { text } else { "no" }),
   )
-  tallinn.record(invoice("plain"), "2027-01-08", :issued)
+  record(edit tallinn, invoice("plain"), "2027-01-08", :issued)
   render(Map.of_pairs([("TLN", tallinn)]))
 }
 

@@ -1,5 +1,6 @@
-// Drafts for the tests of every module.
+// Drafts and documents for the tests of every module.
 import time
+import ./book { Book, Document, Outcome }
 import ./drafts { Prepared }
 
 pub table Invisible | text: Str {
@@ -85,4 +86,21 @@ pub fn reversal(id: Str, invoice_id: Str) -> Prepared { prepared(reversal_line(i
 
 pub fn prepared(line: Str) -> Prepared {
   drafts.prepare(line) catch problem { panic("a bad sample: {problem.message()}") }
+}
+
+// An invoice as it would be numbered on 2027-01-08, but with that number.
+pub fn document(id: Str, number: Size, client: Str = "Mari") -> Document {
+  first = Book.new("TLN").document_for(prepared(invoice_line(id, client: client)), "2027-01-08")
+  Document { ..first, number }
+}
+
+// Numbers a good draft, and settles it unless the outcome is none.
+pub fn record(edit office_book: Book, draft: Prepared, today: Str, outcome: Outcome? = :issued) {
+  office_book.add(office_book.document_for(draft, today))
+  if outcome is some(known) { office_book.settle(known) }
+}
+
+fn Book.document_for(self, draft: Prepared, today: Str) -> Document {
+  :number(numbered) = @decide(draft, date(today)) else panic("it's a good draft")
+  numbered
 }

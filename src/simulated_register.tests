@@ -1,15 +1,11 @@
 import system { FakeDisk }
-import ./book { Book, Document }
 import ./register { Batch, Patience }
 import ./samples
 
 with Fs, Disk, FileInfo, FileControl = FakeDisk.new()
 
 fn record(number: Size, client: Str = "Mari") -> Record {
-  draft = samples.prepared(samples.invoice_line("{number}", client: client))
-  :number(first) =
-    Book.new("TLN").decide(draft, samples.date("2027-01-08")) else panic("it's a good draft")
-  Record { document: Document { ..first, number }, outcome: :issued }
+  Record { document: samples.document("{number}", number, client), outcome: :issued }
 }
 
 test "the first record under a number stays, and is there for the next run" {

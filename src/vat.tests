@@ -1,18 +1,10 @@
-import ./book { Outcome }
-import ./drafts { Prepared }
-import ./samples { credit, invoice, month, served }
-
-fn Book.record(edit self, prepared: Prepared, today: Str, outcome: Outcome? = :issued) {
-  :number(document) = @decide(prepared, samples.date(today)) else panic("it's a good draft")
-  @add(document)
-  if outcome is some(known) { @settle(known) }
-}
+import ./samples { credit, invoice, month, record, served }
 
 test "an invoice counts in its service's month, and a credit note in its own, at its invoice's rate" {
   var tallinn = Book.new("TLN")
-  tallinn.record(served("a", "2025-06-30", "200"), "2026-12-30")
-  tallinn.record(credit("x", "a", "50"), "2027-01-02")
-  tallinn.record(served("b", "2027-01-31", "300"), "2027-02-01")
+  record(edit tallinn, served("a", "2025-06-30", "200"), "2026-12-30")
+  record(edit tallinn, credit("x", "a", "50"), "2027-01-02")
+  record(edit tallinn, served("b", "2027-01-31", "300"), "2027-02-01")
   expect render(tallinn, month("2025-06")) == """
     TLN 2025-06: open
     TLN-2026-00001, 22%, net 200.00, VAT 44.00
@@ -34,9 +26,9 @@ test "an invoice counts in its service's month, and a credit note in its own, at
 
 test "documents come by year and then number, and their sums aren't rounded again" {
   var tallinn = Book.new("TLN")
-  tallinn.record(invoice("a", "0.02"), "2027-01-02")
-  tallinn.record(invoice("b", "0.02"), "2026-12-30")
-  tallinn.record(invoice("c", "0.02"), "2026-12-31")
+  record(edit tallinn, invoice("a", "0.02"), "2027-01-02")
+  record(edit tallinn, invoice("b", "0.02"), "2026-12-30")
+  record(edit tallinn, invoice("c", "0.02"), "2026-12-31")
   expect render(tallinn, month("2026-12")) == """
     TLN 2026-12: open
     TLN-2026-00001, 24%, net 0.02, VAT 0.00
@@ -50,11 +42,11 @@ test "documents come by year and then number, and their sums aren't rounded agai
 
 test "a rate that sums to nothing has a line, but not one that's only pending or cancelled" {
   var tallinn = Book.new("TLN")
-  tallinn.record(served("old", "2025-06-30"), "2026-12-30")
-  tallinn.record(invoice("a"), "2026-12-30")
-  tallinn.record(credit("x", "a", "100"), "2026-12-30")
-  tallinn.record(credit("y", "old", "1"), "2026-12-30", :cancelled("refused"))
-  tallinn.record(credit("z", "old", "1"), "2026-12-30", none)
+  record(edit tallinn, served("old", "2025-06-30"), "2026-12-30")
+  record(edit tallinn, invoice("a"), "2026-12-30")
+  record(edit tallinn, credit("x", "a", "100"), "2026-12-30")
+  record(edit tallinn, credit("y", "old", "1"), "2026-12-30", :cancelled("refused"))
+  record(edit tallinn, credit("z", "old", "1"), "2026-12-30", none)
   expect render(tallinn, month("2026-12")) == """
     TLN 2026-12: open
     TLN-2026-00002, 24%, net 100.00, VAT 24.00
@@ -69,7 +61,7 @@ test "a rate that sums to nothing has a line, but not one that's only pending or
 test "a month's sum can be larger than 64 bits" {
   var tallinn = Book.new("TLN")
   for n in 0..100 {
-    tallinn.record(invoice("{n}", "1000000000000000"), "2027-01-08")
+    record(edit tallinn, invoice("{n}", "1000000000000000"), "2027-01-08")
   }
 
   expect render(tallinn, month("2026-12"))
@@ -78,10 +70,10 @@ test "a month's sum can be larger than 64 bits" {
 
 test "an invoice is late only if its month was closed when it got its number" {
   var tallinn = Book.new("TLN")
-  tallinn.record(invoice("a"), "2027-01-04")
+  record(edit tallinn, invoice("a"), "2027-01-04")
   tallinn.close(month("2026-12"))
-  tallinn.record(invoice("b", "80"), "2027-02-01")
-  tallinn.record(invoice("c"), "2027-02-01", none)
+  record(edit tallinn, invoice("b", "80"), "2027-02-01")
+  record(edit tallinn, invoice("c"), "2027-02-01", none)
   expect render(tallinn, month("2026-12")) == """
     TLN 2026-12: closed
     TLN-2027-00001, 24%, net 100.00, VAT 24.00
