@@ -2,8 +2,8 @@
 import tasks
 import server/scenarios { CommandResult, power_loss, remove_file, run_command }
 import ./backups { back_up }
-import ./commands { start_worker }
-import ./samples { credit_line, invoice_line }
+import ./commands { refusal, start_worker }
+import ./samples { credit_line, deed, invoice_line, reversal_line }
 
 fn with_tool(scene: fn()) {
   lines = credit_line("x", "a", "40") + invoice_line("a") + invoice_line("b", client: "Nobody")
@@ -256,5 +256,96 @@ test "an invoice whose service has since become too old is a repeat, and can be 
         stdout: "skipped line 1: it repeats TLN-2026-00001\n"
           + "issued TLN-2027-00001, credit note c1, 60.00 EUR\n",
       }
+  })
+}
+
+test "a line with a fault of its own is told of that fault, and a blank one is only counted"
+    with scenarios {
+  with_tool(() => {
+    lines = [
+      deed("a1 ", "2027-01-05", "10", client: `\u200b`),
+      "\n",
+      deed("a2", "2027-01-05", `10,"quantiy":2`),
+      deed("a3", "2027-01-05", "10.005"),
+      credit_line("c1", "a9", "0", "TLN1"),
+      reversal_line("r1", "a9", "TLN1", reason: `\u200b`),
+    ]
+    ran = run_command("issue books --today 2027-01-08", input: lines.join(""))
+    expect ran.exit_code == 1 and ran.stdout == """
+      rejected line 1: "client": must not be blank
+      rejected line 3: "items[0]": quantiy isn't allowed here. Did you mean quantity?
+      rejected line 4: "items[0].price": must have at most 2 digits after the point
+      rejected line 5: its items add up to nothing
+      rejected line 6: "reason": must not be blank
+
+      """
+  })
+}
+
+fn copies_not_made(id: Str, invoice_id: Str, price: Str) -> Text {
+  credit_line(id, invoice_id, price, "TLN1", reason: "Copies not made")
+}
+
+test "a series stays whole through a refusal, silences and a stop, and each command says so"
+    with scenarios {
+  with_tool(() => {
+    refused = deed("a1", "2027-01-05", "23", "Nobody")
+    first = run_command(
+      "issue books --today 2027-01-08 --refuse Nobody --silence 40 --seed 27 --timeout 200ms",
+      input: copies_not_made("c1", "a2", "32.25")
+        + refused
+        + deed("a2", "2025-06-30", "64.5", "Liis Saar")
+        + copies_not_made("c2", "a2", "32.25"),
+    )
+    expect first.exit_code == 1 and first.stderr.contains("asking what it recorded")
+    expect first.stdout == """
+      cancelled TLN1-2027-00001, invoice a1: the register refused it: it doesn't know the client Nobody
+      issued TLN1-2027-00002, invoice a2, 78.69 EUR
+      issued TLN1-2027-00003, credit note c1, 39.34 EUR
+      issued TLN1-2027-00004, credit note c2, 39.35 EUR
+
+      """
+
+    too_late = refused + copies_not_made("c3", "a1", "5") + copies_not_made("c4", "a2", "0.01")
+    expect run_command("issue books --today 2027-01-08", input: too_late) == CommandResult {
+      exit_code: 1,
+      stdout: "skipped line 1: it repeats TLN1-2027-00001, which was cancelled\n"
+        + "rejected line 2: its invoice TLN1-2027-00001 was cancelled\n"
+        + "rejected line 3: its invoice has only 0.00 left to credit, before VAT\n",
+    }
+
+    // With this seed, the register answers only the opening question.
+    heirs =
+      "The heirs of Mari Tamm: Jaan Tamm, Liis Saar, Peeter Kask, Anu Lepp, Kati Oja and Juhan Mets"
+    stopped = run_command(
+      "issue books --today 2027-01-06 --silence 50 --seed 2 --tries 2",
+      input: deed("a3", "2027-01-05", "100", heirs),
+    )
+    expect stopped.exit_code == 3 and stopped.stdout == ""
+    expect stopped.stderr.contains("hasn't confirmed TLN1-2027-00005")
+
+    journal = """
+      Series TLN1-2027, in euros
+      Number           Date        Document        Client                                                                               Net    VAT   Total  Running total  Note
+      TLN1-2027-00001  2027-01-08  invoice a1      Nobody                                                                                                            0.00  CANCELLED: the register refused it: it doesn't know the client Nobody
+      TLN1-2027-00002  2027-01-08  invoice a2      Liis Saar                                                                          64.50  14.19   78.69          78.69
+      TLN1-2027-00003  2027-01-08  credit note c1  Liis Saar                                                                         -32.25  -7.09  -39.34          39.35  credits TLN1-2027-00002: Copies not made
+      TLN1-2027-00004  2027-01-08  credit note c2  Liis Saar                                                                         -32.25  -7.10  -39.35           0.00  credits TLN1-2027-00002: Copies not made
+      TLN1-2027-00005  2027-01-08  invoice a3      The heirs of Mari Tamm: Jaan Tamm, Liis Saar, Peeter Kask, Anu Lepp, Kati Oja a…                                  0.00  PENDING: the register hasn't confirmed it; in full: The heirs of Mari Tamm: Jaan Tamm, Liis Saar, Peeter Kask, Anu Lepp, Kati Oja and Juhan Mets
+      Total                                                                                                                            0.00   0.00    0.00
+
+      """
+    expect run_command("journal books") == CommandResult { stdout: journal }
+
+    expect run_command("close books TLN1 2027-01 --today 2027-02-01")
+      == refusal(1, "TLN1-2027-00005 is pending; running `issue` settles it")
+    silent = run_command(
+      "close books TLN1 2026-12 --today 2027-02-01 --silence 100 --tries 2 --timeout 100ms"
+    )
+    expect silent.exit_code == 3 and silent.stdout == ""
+    expect silent.stderr.ends_with("docnum: the register doesn't answer, so nothing was closed\n")
+
+    expect run_command("issue books --today 2027-02-01")
+      == CommandResult { stdout: "issued TLN1-2027-00005, invoice a3, 124.00 EUR\n" }
   })
 }
