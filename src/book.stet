@@ -1,8 +1,8 @@
 // One office's documents, in the order in which they were numbered. Every rule about numbers,
 // dates, credits and closed months is a claim on the Book.
 import time { YearMonth }
-import ./drafts { Draft, Flaw, Invoice, Label, Prepared }
-import ./money { Amount, Amounts, Euros, Percent }
+import ./drafts { Draft, Flaw, Label, Prepared }
+import ./money { Amounts, Euros, Percent }
 
 part proofs/book
 
@@ -325,7 +325,7 @@ pub fn Book.decide(self, prepared: Prepared, today: time.Date) -> Decision {
   claim if result is :number(document) {
     @can_add(document)
       and document.draft == prepared.draft
-      and (prepared.draft is :reversal(_) or document.amounts.net == prepared.net)
+      and if prepared.net is some(net) { document.amounts.net == net }
   }
 
   // It's dated today, unless its series or its invoice has a later date already. So a service date
@@ -392,9 +392,9 @@ pub fn Book.decide(self, prepared: Prepared, today: time.Date) -> Decision {
       :invoice(invoice) => invoice.service_date > today
         or today.year - invoice.service_date.year > 3
         or result is :number(_)
-      :credit_note(note) => every entry in @entries {
+      :credit_note(note) => prepared.net is some(net) and every entry in @entries {
         if is_issued_invoice(entry, note.invoice)
-            and credited_net(@entries, note.invoice) + prepared.net.units
+            and credited_net(@entries, note.invoice) + net.units
               <= entry.document.amounts.net.units {
           result is :number(_)
         }
@@ -414,10 +414,10 @@ pub fn Book.decide(self, prepared: Prepared, today: time.Date) -> Decision {
   }
 
   if prepared.flaw is some(flaw) { return :reject(:flawed(flaw)) }
-  decision = match prepared.draft {
-    :invoice(invoice) => @decide_invoice(invoice, prepared.net, today)
-    :credit_note(note) => @decide_credit_note(prepared, note.invoice, today)
-    :reversal(reversal) => @decide_credit_note(prepared, reversal.invoice, today)
+  decision = if prepared.draft.credit() is some(note) {
+    @decide_credit_note(prepared, note.invoice, today)
+  } else {
+    @decide_invoice(prepared, today)
   }
 
   if decision is :number(document) and @is_closed(document.date.year_month()) {
@@ -446,11 +446,14 @@ pub fn Book.only_reuses_id(self, prepared: Prepared, today: time.Date) -> Bool {
   entry.document.draft is :invoice(other)
     and other != invoice
     and prepared.flaw is none
-    and @decide_invoice(invoice, prepared.net, today) is :number(document)
+    and @decide_invoice(prepared, today) is :number(document)
     and not @is_closed(document.date.year_month())
 }
 
-fn Book.decide_invoice(self, invoice: Invoice, net: Amount, today: time.Date) -> Decision {
+fn Book.decide_invoice(self, prepared: Prepared, today: time.Date) -> Decision {
+  :invoice(invoice) = prepared.draft else panic("a draft that credits nothing is an invoice")
+  net = prepared.net else panic("an invoice has a fee of its own")
+
   next = @next_in_series(today)
   if invoice.service_date > next.date { return :reject(:service_in_future) }
 
@@ -479,7 +482,7 @@ fn Book.decide_credit_note(self, note: Prepared, invoice_id: Str, today: time.Da
   }
 
   proof no_vat_without_fee(@entries, invoice_id)
-  net = if note.draft is :reversal(_) { invoice.amounts.net } else { note.net }
+  net = note.net else invoice.amounts.net
   left = @uncredited[invoice_id]
   if net > left.net {
     // It might fit after all, if a pending credit note is cancelled.
@@ -499,8 +502,7 @@ fn Book.decide_credit_note(self, note: Prepared, invoice_id: Str, today: time.Da
 }
 
 fn Book.has_pending_credit(self, invoice_id: Str) -> Bool {
-  @pending()
-    .any(entry => entry.document.draft.credit() is some(note) and note.invoice == invoice_id)
+  @pending().any(entry => entry.document.draft.is_credit_on(invoice_id))
 }
 
 // Returns whether the document may come next. All that `decide` numbers does, and one that's read
@@ -514,13 +516,11 @@ pub fn Book.can_add(self, document: Document) -> Bool {
   if @positions.has(document.draft.id()) { return false }
   if not document.draft.allows_fee(document.amounts.net) { return false }
 
-  match document.draft {
-    :invoice(invoice) => invoice.service_date <= document.date
-      and document.client == invoice.client
-      and document.amounts == money.with_vat(document.amounts.net, document.vat_percent)
-    :credit_note(note) => @can_credit(note.invoice, document)
-    :reversal(reversal) => @can_credit(reversal.invoice, document)
-  }
+  if document.draft.credit() is some(note) { return @can_credit(note.invoice, document) }
+  document.draft is :invoice(invoice)
+    and invoice.service_date <= document.date
+    and document.client == invoice.client
+    and document.amounts == money.with_vat(document.amounts.net, document.vat_percent)
 }
 
 fn Book.can_credit(self, invoice_id: Str, document: Document) -> Bool {

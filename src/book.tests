@@ -1,3 +1,4 @@
+import ./drafts { Invoice }
 import ./samples { credit, date, invoice, month, reversal, served }
 
 // Adds the draft if it may be numbered, and describes what happened.

@@ -123,7 +123,7 @@ type Reservations { invoice_by_id: Map<Text, Text> = Map() }
 // A credit note on the same invoice is no threat, since it waits behind the one that has the id.
 fn Reservations.are_threatened_by(self, draft: Draft) -> Bool {
   invoice_id = @invoice_by_id.get(draft.id()) else return false
-  not (draft.credit() is some(note) and note.invoice == invoice_id)
+  not draft.is_credit_on(invoice_id)
 }
 
 fn Desk.number_drafts(edit self, today: time.Date, size: BatchSize, edit told: List<Notice>) {

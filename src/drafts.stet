@@ -43,9 +43,14 @@ pub table Flaw      | message: Str {
   look_alike_id     | `"id": must not have invisible characters, or a space at either end`
 }
 
-// A draft that a book could hold, and the sum of its items.
-pub type Prepared { pub readonly draft: Draft, pub readonly net: Amount, pub readonly flaw: Flaw? }
-  claim @draft is :reversal(_) or is_fee_for(@draft, @net)
+// A draft that a book could hold.
+pub type Prepared {
+  pub readonly draft: Draft,
+  pub readonly net: Amount?,  // the sum of its items, or none for a reversal, which has no items
+  pub readonly flaw: Flaw?,
+}
+  claim (@net is none) == (@draft is :reversal(_))
+  claim if @net is some(net) { is_fee_for(@draft, net) }
   claim (@flaw is none) == (has_visible_texts(@draft) and is_plain_id(@draft.id()))
 
 pub type Problem = unreadable(Text) | no_amount | too_large
@@ -108,6 +113,10 @@ pub fn Draft.credit(self) -> Credit? {
   }
 }
 
+pub fn Draft.is_credit_on(self, invoice_id: Str) -> Bool {
+  @credit() is some(note) and note.invoice == invoice_id
+}
+
 spec fn exact_sum(items: [Item]) -> Euros { items.sum(item => item.price * item.quantity) }
 
 // A draft's fee is the sum of its items, which has to be more than nothing. A reversal's comes from
@@ -142,7 +151,17 @@ pub spec fn is_plain_id(id: Str) -> Bool {
 pub fn Draft.allows_fee(self, net: Amount) -> Bool {
   claim result == is_fee_for(self, net)
 
-  net > 0 and (self is :reversal(_) or (add_up(@items()) catch _ { return false }) == net)
+  own_fee = @own_fee() catch _ { return false }
+  net > 0 and (own_fee is none or own_fee == net)
+}
+
+// Returns none for a reversal, whose fee is its invoice's.
+fn Draft.own_fee(self) -> Amount? {
+  if self is :reversal(_) { return none }
+
+  net = add_up(@items())
+  if net == 0 { fail Problem.no_amount }
+  net
 }
 
 fn add_up(items: [Item]) -> Amount {
@@ -167,9 +186,7 @@ fn calculate(take draft: Draft) -> Prepared {
   claim if succeeds { result.draft == old draft }
   claim succeeds == can_be_held(old draft)
 
-  net = add_up(draft.items())
-  if net == 0 and draft is not :reversal(_) { fail Problem.no_amount }
-  Prepared { flaw: find_flaw(draft), draft, net }
+  Prepared { net: draft.own_fee(), flaw: find_flaw(draft), draft }
 }
 
 // A credit note's `invoice` is left out, so that an invoice with a flawed id can still be credited.

@@ -6,9 +6,10 @@ const credit_line = `{"type":"credit_note","office":"TLN1","id":"b","invoice":"a
 const reversal_line =
   `{"type":"reversal","office":"TLN1","id":"b","invoice":"a","reason":"Wrong client"}`
 
-test "a draft's items are added up" {
+test "a draft's items are added up, and a reversal has no fee of its own" {
   expect prepare(invoice_line).net == 126.88
   expect prepare(credit_line).net == 3.19
+  expect prepare(reversal_line).net is none
 }
 
 // Returns what's wrong with the invoice after a change to its text.
