@@ -266,6 +266,7 @@ pub type Decision =
 
 pub type Rejection =
   | id_in_use(number: Text)
+  | only_id_reused(number: Text)  // Two invoices have the id, and this one has no other fault.
   | flawed(Flaw)
   | service_in_future
   | service_too_old(earliest_year: Int)
@@ -277,7 +278,8 @@ pub type Rejection =
 
 pub fn Rejection.message(self) -> Text {
   match self {
-    :id_in_use(number) => "a different draft with this id has the number {number}"
+    :id_in_use(number) | :only_id_reused(number) =>
+      "a different draft with this id has the number {number}"
     :flawed(flaw) => flaw.message
     :service_in_future => "its service date is in the future"
     :service_too_old(earliest_year) => "its service date is before {earliest_year}"
@@ -317,6 +319,19 @@ pub fn Book.entries_in(self, month: YearMonth) -> List<Entry> {
 fn Book.next_in_series(self, date: time.Date) -> SeriesEnd {
   end = @series_ends.get(date.year) else return SeriesEnd { number: 1, date }
   SeriesEnd { number: end.number + 1, date: if date < end.date { end.date } else { date } }
+}
+
+// It's an invoice that would get a number, if a different invoice didn't have its id.
+pub spec fn Book.only_reuses_id(self, prepared: Prepared, today: time.Date) -> Bool {
+  date = @next_in_series(today).date
+  prepared.draft is :invoice(invoice)
+    and prepared.flaw is none
+    and invoice.service_date <= date
+    and date.year - invoice.service_date.year <= 3
+    and not @is_closed(date.year_month())
+    and any entry in @entries {
+      entry.document.draft is :invoice(other) and other.id == invoice.id and other != invoice
+    }
 }
 
 // Says what should happen to a draft now. It changes nothing, so only `add` can use up a number.
@@ -366,6 +381,8 @@ pub fn Book.decide(self, prepared: Prepared, today: time.Date) -> Decision {
     @entries.has(entry) and entry.document.draft == prepared.draft
   }
 
+  claim (result is :reject(:only_id_reused(_))) == @only_reuses_id(prepared, today)
+
   // An id that gets a number has nothing invisible to set it apart from another.
   claim if result is :number(document) { drafts.is_plain_id(document.draft.id()) }
 
@@ -408,11 +425,20 @@ pub fn Book.decide(self, prepared: Prepared, today: time.Date) -> Decision {
     }
   }
 
-  if @find(prepared.draft.id()) is some(entry) {
-    if entry.document.draft == prepared.draft { return :repeat(entry) }
-    return :reject(:id_in_use(entry.document.full_number()))
+  holder = @find(prepared.draft.id()) else return @decide_as_new(prepared, today)
+  if holder.document.draft == prepared.draft { return :repeat(holder) }
+
+  number = holder.document.full_number()
+  are_invoices = holder.document.draft is :invoice(_) and prepared.draft is :invoice(_)
+  if are_invoices and @decide_as_new(prepared, today) is :number(_) {
+    return :reject(:only_id_reused(number))
   }
 
+  :reject(:id_in_use(number))
+}
+
+// Says what should happen to the draft if its id is free.
+fn Book.decide_as_new(self, prepared: Prepared, today: time.Date) -> Decision {
   if prepared.flaw is some(flaw) { return :reject(:flawed(flaw)) }
   decision = if prepared.draft.credit() is some(note) {
     @decide_credit_note(prepared, note.invoice, today)
@@ -425,29 +451,6 @@ pub fn Book.decide(self, prepared: Prepared, today: time.Date) -> Decision {
   }
 
   decision
-}
-
-// Returns whether it's an invoice that would get a number, if a different invoice didn't have its
-// id.
-pub fn Book.only_reuses_id(self, prepared: Prepared, today: time.Date) -> Bool {
-  spec date = @next_in_series(today).date
-  claim result
-    == (prepared.draft is :invoice(invoice)
-      and prepared.flaw is none
-      and invoice.service_date <= date
-      and date.year - invoice.service_date.year <= 3
-      and not @is_closed(date.year_month())
-      and any entry in @entries {
-        entry.document.draft is :invoice(other) and other.id == invoice.id and other != invoice
-      })
-
-  :invoice(invoice) = prepared.draft else return false
-  entry = @find(invoice.id) else return false
-  entry.document.draft is :invoice(other)
-    and other != invoice
-    and prepared.flaw is none
-    and @decide_invoice(prepared, today) is :number(document)
-    and not @is_closed(document.date.year_month())
 }
 
 fn Book.decide_invoice(self, prepared: Prepared, today: time.Date) -> Decision {

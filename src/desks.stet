@@ -208,10 +208,8 @@ fn Desk.decide(edit self, arrival: Arrival, today: time.Date) -> Decision {
   draft = arrival.prepared.draft
   decision = @book.decide(arrival.prepared, today)
   match decision {
-    :repeat(_) | :reject(:flawed(_)) => {}
-    :reject(:id_in_use(_)) => if @book.only_reuses_id(arrival.prepared, today) {
-      _ = @reused_ids.get_or_insert(draft.id(), arrival.line)
-    }
+    :repeat(_) | :reject(:flawed(_) | :id_in_use(_)) => {}
+    :reject(:only_id_reused(_)) => _ = @reused_ids.get_or_insert(draft.id(), arrival.line)
     else => if draft.credit() is some(note)
         and @reused_ids.get(note.invoice) is some(line)
         and line < arrival.line {
