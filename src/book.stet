@@ -1,7 +1,7 @@
 // One office's documents, in the order in which they were numbered. Every rule about numbers,
 // dates, credits and closed months is a claim on the Book.
 import time { YearMonth }
-import ./drafts { Draft, Flaw, Label, Prepared }
+import ./drafts { Draft, Label, Prepared }
 import ./money { Amounts, Euros, Percent }
 
 part proofs/book
@@ -267,7 +267,6 @@ pub type Decision =
 pub type Rejection =
   | id_in_use(number: Text)
   | only_id_reused(number: Text)  // Two invoices have the id, and this one has no other fault.
-  | flawed(Flaw)
   | service_in_future
   | service_too_old(earliest_year: Int)
   | unclear_invoice(id: Text)
@@ -280,7 +279,6 @@ pub fn Rejection.message(self) -> Text {
   match self {
     :id_in_use(number) | :only_id_reused(number) =>
       "a different draft with this id has the number {number}"
-    :flawed(flaw) => flaw.message
     :service_in_future => "its service date is in the future"
     :service_too_old(earliest_year) => "its service date is before {earliest_year}"
     :unclear_invoice(id) =>
@@ -321,6 +319,13 @@ fn Book.next_in_series(self, date: time.Date) -> SeriesEnd {
   SeriesEnd { number: end.number + 1, date: if date < end.date { end.date } else { date } }
 }
 
+// A book is asked only about its own office's drafts. It doesn't report flaws, so it's asked about
+// a flawed draft only if that draft's id has a number already.
+pub spec fn Book.can_decide(self, prepared: Prepared) -> Bool {
+  prepared.draft.office() == @office
+    and (prepared.flaw is none or @positions.has(prepared.draft.id()))
+}
+
 // It's an invoice that would get a number, if a different invoice didn't have its id.
 pub spec fn Book.only_reuses_id(self, prepared: Prepared, today: time.Date) -> Bool {
   date = @next_in_series(today).date
@@ -336,7 +341,7 @@ pub spec fn Book.only_reuses_id(self, prepared: Prepared, today: time.Date) -> B
 
 // Says what should happen to a draft now. It changes nothing, so only `add` can use up a number.
 pub fn Book.decide(self, prepared: Prepared, today: time.Date) -> Decision {
-  proved require prepared.draft.office() == @office
+  proved require @can_decide(prepared)
   claim if result is :number(document) {
     @can_add(document)
       and document.draft == prepared.draft
@@ -430,16 +435,15 @@ pub fn Book.decide(self, prepared: Prepared, today: time.Date) -> Decision {
 
   number = holder.document.full_number()
   are_invoices = holder.document.draft is :invoice(_) and prepared.draft is :invoice(_)
-  if are_invoices and @decide_as_new(prepared, today) is :number(_) {
+  if are_invoices and prepared.flaw is none and @decide_as_new(prepared, today) is :number(_) {
     return :reject(:only_id_reused(number))
   }
 
   :reject(:id_in_use(number))
 }
 
-// Says what should happen to the draft if its id is free.
+// Says what should happen to a draft that has no flaw, if its id is free.
 fn Book.decide_as_new(self, prepared: Prepared, today: time.Date) -> Decision {
-  if prepared.flaw is some(flaw) { return :reject(:flawed(flaw)) }
   decision = if prepared.draft.credit() is some(note) {
     @decide_credit_note(prepared, note.invoice, today)
   } else {

@@ -12,8 +12,6 @@ pub type BatchSize = Int where it >= 1
 // A prepared draft, and its line in the input.
 pub data Arrival { line: Int, prepared: Prepared }
 
-spec fn Arrival.is_for(self, office: Str) -> Bool { @prepared.draft.office() == office }
-
 type Desk {
   book: Book,
   ready: Deque<Arrival> = Deque(),
@@ -21,10 +19,10 @@ type Desk {
   is_active: Bool = false,                    // It's in line for a turn, or has a batch out.
   reused_ids: Map<Text, Int> = Map(),         // the first line that was rejected only for that id
 }
-  // It holds only its own office's drafts.
-  claim every arrival in @ready { arrival.is_for(@book.office) }
+  // It holds only its own office's drafts, and no flawed one whose id is free.
+  claim every arrival in @ready { @book.can_decide(arrival.prepared) }
   claim every _, notes in @waiting {
-    every note in notes { note.is_for(@book.office) }
+    every note in notes { @book.can_decide(note.prepared) }
   }
 
 pub type Desks {
@@ -67,7 +65,6 @@ pub fn Desks.receive(edit self, take arrival: Arrival) {
     @notices == old @notices
   }
 
-  // A flaw is reported at once, so that the draft neither waits for an invoice nor reserves an id.
   if @flaw_to_report(arrival.prepared) is some(flaw) { return @reject(arrival.line, flaw.message) }
 
   office = arrival.prepared.draft.office()
@@ -77,13 +74,19 @@ pub fn Desks.receive(edit self, take arrival: Arrival) {
   desk.ready.push_back(arrival)
 }
 
-// Returns none for a repeat. So it does for a look-alike id that has a number, whose sender should
-// hear of that number before being told to correct the id.
+// Flaws are reported only here, as a draft arrives, so that it neither waits for an invoice nor
+// reserves an id. In two cases the draft goes on to its book, which tells of its id's number.
 fn Desks.flaw_to_report(self, prepared: Prepared) -> Flaw? {
   flaw = try prepared.flaw
   desk = @by_office.get(prepared.draft.office()) else return flaw
-  entry = desk.book.find(prepared.draft.id()) else return flaw
-  if entry.document.draft == prepared.draft or flaw is :look_alike_id { none } else { flaw }
+  holder = desk.book.find(prepared.draft.id()) else return flaw
+
+  // It got its number before the check was added, and is a repeat.
+  if holder.document.draft == prepared.draft { return none }
+
+  // A sender who was only told to correct the id might bill again for what has that number.
+  if flaw is :look_alike_id { return none }
+  flaw
 }
 
 // Notes a draft that failed its own checks, and so never reaches a desk.
@@ -187,7 +190,7 @@ spec fn Desk.follows_reuse(self, arrival: Arrival) -> Bool {
 // its id, a later credit note that names that id may be meant for it. Invoices never wait, so it
 // has had its turn before any later line.
 fn Desk.decide(edit self, arrival: Arrival, today: time.Date) -> Decision {
-  proved require arrival.is_for(@book.office)
+  proved require @book.can_decide(arrival.prepared)
   claim identical(self, Desk { ..old self, reused_ids: @reused_ids })
 
   // Each such invoice is remembered, and no other draft is.
@@ -208,7 +211,7 @@ fn Desk.decide(edit self, arrival: Arrival, today: time.Date) -> Decision {
   draft = arrival.prepared.draft
   decision = @book.decide(arrival.prepared, today)
   match decision {
-    :repeat(_) | :reject(:flawed(_) | :id_in_use(_)) => {}
+    :repeat(_) | :reject(:id_in_use(_)) => {}
     :reject(:only_id_reused(_)) => _ = @reused_ids.get_or_insert(draft.id(), arrival.line)
     else => if draft.credit() is some(note)
         and @reused_ids.get(note.invoice) is some(line)
@@ -230,7 +233,7 @@ fn Desk.waiting_for(self, id: Str) -> [Arrival] { @waiting.get(id) else [] }
 
 // A credit note whose invoice hasn't come reserves nothing, since it may wait for ever.
 fn Desk.hold(edit self, invoice_id: Str, take note: Arrival, edit reservations: Reservations) {
-  proved require note.is_for(@book.office)
+  proved require @book.can_decide(note.prepared)
 
   if @book.find(invoice_id) is not none {
     reservations.invoice_by_id[note.prepared.draft.id()] = invoice_id
@@ -286,7 +289,7 @@ fn Desk.wake(edit self, records: [Record]) {
 
   var woken = List<Arrival>()
   for record in records {
-    invariant every note in woken { note.is_for(@book.office) }
+    invariant every note in woken { @book.can_decide(note.prepared) }
 
     draft = record.document.draft
     woken.append(@stop_waiting(draft.id()))
@@ -309,7 +312,7 @@ fn notice_of(record: Record) -> Notice {
 }
 
 fn Desk.stop_waiting(edit self, id: Str) -> List<Arrival> {
-  claim every note in result { note.is_for(@book.office) }
+  claim every note in result { @book.can_decide(note.prepared) }
 
   @waiting.swap_remove(id) else []
 }
