@@ -269,7 +269,6 @@ pub type Rejection =
   | only_id_reused(number: Text)  // Two invoices have the id, and this one has no other fault.
   | service_in_future
   | service_too_old(earliest_year: Int)
-  | unclear_invoice(id: Text)
   | not_an_invoice(number: Text)
   | invoice_cancelled(number: Text)
   | more_than_invoice(left: Euros)
@@ -281,8 +280,6 @@ pub fn Rejection.message(self) -> Text {
       "a different draft with this id has the number {number}"
     :service_in_future => "its service date is in the future"
     :service_too_old(earliest_year) => "its service date is before {earliest_year}"
-    :unclear_invoice(id) =>
-      "two different invoices have the id {id}, so it isn't clear which to credit"
     :not_an_invoice(number) => "it credits {number}, which isn't an invoice"
     :invoice_cancelled(number) => "its invoice {number} was cancelled"
     :more_than_invoice(left) => "its invoice has only {left} left to credit, before VAT"
@@ -554,6 +551,10 @@ pub fn Book.add(edit self, document: Document) {
   proved require @can_add(document)
   claim @entries
     == old @entries + [Entry { document, late_for: (old self).missed_month(document.draft) }]
+
+  claim every prepared: Prepared {
+    if (old self).can_decide(prepared) { @can_decide(prepared) }
+  }
 
   // An invoice counts in its service's month if that's open, and all else in the month of its date.
   claim @entries[@entries.size - 1].month() == match document.draft {

@@ -1,8 +1,8 @@
 // Holds prepared drafts until their office can submit a batch, and numbers them only then. Offices
 // take turns, and each has at most one batch out.
 import time
-import ./book { Book, Decision, Entry }
-import ./drafts { Draft, Flaw, Prepared }
+import ./book { Book, Decision, Document, Entry }
+import ./drafts { Credit, Draft, Flaw, Prepared }
 import ./money
 import ./notices { Notice }
 import ./register { Batch, Record }
@@ -119,15 +119,8 @@ pub fn Desks.next_batch(edit self, today: time.Date, size: BatchSize) -> Batch? 
   none
 }
 
-// The credit notes that wait only for the batch that's being filled. One draft at a time, they'd
-// have had their turn already, so no later draft may take their ids.
-type Reservations { invoice_by_id: Map<Text, Text> = Map() }
-
-// A credit note on the same invoice is no threat, since it waits behind the one that has the id.
-fn Reservations.are_threatened_by(self, draft: Draft) -> Bool {
-  invoice_id = @invoice_by_id.get(draft.id()) else return false
-  not draft.is_credit_on(invoice_id)
-}
+// What becomes of a draft at its turn.
+type Verdict = number(Document) | wait(invoice_id: Text) | tell(Notice)
 
 fn Desk.number_drafts(edit self, today: time.Date, size: BatchSize, edit told: List<Notice>) {
   // What's numbered is just what the book decided on, so all that `decide` claims is true of it.
@@ -138,46 +131,42 @@ fn Desk.number_drafts(edit self, today: time.Date, size: BatchSize, edit told: L
   }
 
   claim before Book.add(_, document) {
-    last Desk.decide returned decision and decision == :number(document)
+    last Desk.decide returned verdict and verdict == :number(document)
   }
 
   claim @remembers(old self)
 
-  var reservations = Reservations {}, rounded_invoices = Set<Text>()
+  var batch = OpenBatch {}
   while @book.pending().size < size and @ready.pop_front() is some(arrival) {
     // Whether the id is free won't be known until this batch has settled, so the batch ends here.
-    if @threatens(reservations, arrival.prepared.draft) { return @ready.push_front(arrival) }
+    if @threatens(batch, arrival.prepared.draft) { return @ready.push_front(arrival) }
 
-    // An invoice's credit notes keep their order, so timing can't decide which of them fit.
-    if arrival.prepared.draft.credit() is some(note) and @waiting.has(note.invoice) {
-      @hold(Text(note.invoice), arrival, edit reservations)
-      continue
-    }
-
-    match @decide(arrival, today) {
+    match @take_turn(arrival, today, batch) {
       :number(document) => {
-        // Which way a credit note's VAT rounds depends on the invoice's other rounded ones, and
-        // one in this batch may yet be cancelled.
-        if document.draft.credit() is some(note)
-            and money.needs_rounding(document.amounts.net, document.vat_percent) {
-          if rounded_invoices.has(note.invoice) {
-            @hold(note.invoice, arrival, edit reservations)
-            continue
-          }
-
-          rounded_invoices.add(note.invoice)
-        }
-
         @book.add(document)
-        for note in @waiting_for(document.draft.id()) {
-          reservations.invoice_by_id[note.prepared.draft.id()] = document.draft.id()
-        }
+        batch.add(document, @waiting_for(document.draft.id()))
       }
-      :repeat(entry) => told.push(:repeated(arrival.line, entry))
-      :reject(rejection) => told.push(:rejected(arrival.line, rejection.message()))
-      :wait(invoice_id) => @hold(invoice_id, arrival, edit reservations)
+      :wait(invoice_id) => @hold(invoice_id, arrival, edit batch)
+      :tell(notice) => told.push(notice)
     }
   }
+}
+
+// Adds to `decide` the two reasons to wait that keep timing from changing a credit note's fate.
+fn Desk.take_turn(edit self, arrival: Arrival, today: time.Date, batch: OpenBatch) -> Verdict {
+  proved require @book.can_decide(arrival.prepared)
+
+  note = arrival.prepared.draft.credit() else return @decide(arrival, today)
+
+  // An invoice's credit notes keep their order, so the earlier ones are the ones that fit.
+  if @waiting.has(note.invoice) { return :wait(note.invoice) }
+
+  verdict = @decide(arrival, today)
+  if verdict is :number(document) and batch.could_change_vat_of(document) {
+    return :wait(note.invoice)
+  }
+
+  verdict
 }
 
 spec fn Desk.follows_reuse(self, arrival: Arrival) -> Bool {
@@ -186,10 +175,19 @@ spec fn Desk.follows_reuse(self, arrival: Arrival) -> Bool {
   }
 }
 
+spec fn passes_on(verdict: Verdict, decision: Decision, line: Int) -> Bool {
+  match decision {
+    :number(document) => verdict == :number(document)
+    :wait(invoice_id) => verdict == :wait(invoice_id)
+    :repeat(entry) => verdict == :tell(:repeated(line, entry))
+    :reject(rejection) => verdict == :tell(:rejected(line, rejection.message()))
+  }
+}
+
 // Adds to the book's decision what only this run knows. Once an invoice has been rejected only for
 // its id, a later credit note that names that id may be meant for it. Invoices never wait, so it
 // has had its turn before any later line.
-fn Desk.decide(edit self, arrival: Arrival, today: time.Date) -> Decision {
+fn Desk.decide(edit self, arrival: Arrival, today: time.Date) -> Verdict {
   proved require @book.can_decide(arrival.prepared)
   claim identical(self, Desk { ..old self, reused_ids: @reused_ids })
 
@@ -202,44 +200,88 @@ fn Desk.decide(edit self, arrival: Arrival, today: time.Date) -> Decision {
   }
 
   // No credit note that follows one gets a number. All else is as the book decides.
-  claim if (old self).follows_reuse(arrival) { result is :repeat(_) | :reject(_) }
+  claim if (old self).follows_reuse(arrival) { result is :tell(:repeated(_, _) | :rejected(_, _)) }
   claim last Book.decide(_, prepared, date) returned decision
     and prepared == arrival.prepared
     and date == today
-    and (result == decision or ((old self).follows_reuse(arrival) and decision is not :repeat(_)))
+    and (passes_on(result, decision, arrival.line)
+      or ((old self).follows_reuse(arrival) and decision is not :repeat(_)))
 
-  draft = arrival.prepared.draft
   decision = @book.decide(arrival.prepared, today)
-  match decision {
-    :repeat(_) | :reject(:id_in_use(_)) => {}
-    :reject(:only_id_reused(_)) => _ = @reused_ids.get_or_insert(draft.id(), arrival.line)
-    else => if draft.credit() is some(note)
-        and @reused_ids.get(note.invoice) is some(line)
-        and line < arrival.line {
-      return :reject(:unclear_invoice(note.invoice))
-    }
+  if decision is :reject(:only_id_reused(_)) {
+    _ = @reused_ids.get_or_insert(arrival.prepared.draft.id(), arrival.line)
   }
 
-  decision
+  // A credit note whose own id has a number is told of that first.
+  has_free_id = decision is not :repeat(_) | :reject(:id_in_use(_))
+  if has_free_id and @unclear_invoice(arrival) is some(id) {
+    reason = "two different invoices have the id {id}, so it isn't clear which to credit"
+    return :tell(:rejected(arrival.line, reason))
+  }
+
+  match take decision {
+    :number(document) => :number(document)
+    :wait(invoice_id) => :wait(invoice_id)
+    :repeat(entry) => :tell(:repeated(arrival.line, entry))
+    :reject(rejection) => :tell(:rejected(arrival.line, rejection.message()))
+  }
+}
+
+// Returns the id that a credit note names, if an invoice on an earlier line reused it.
+fn Desk.unclear_invoice(self, arrival: Arrival) -> Text? {
+  note = try arrival.prepared.draft.credit()
+  line = try @reused_ids.get(note.invoice)
+  if line < arrival.line { Text(note.invoice) } else { none }
 }
 
 // Returns whether the draft, or a credit note that it would wake, wants an id that's reserved.
-fn Desk.threatens(self, reservations: Reservations, draft: Draft) -> Bool {
-  reservations.are_threatened_by(draft)
-    or @waiting_for(draft.id()).any(note => reservations.are_threatened_by(note.prepared.draft))
+fn Desk.threatens(self, batch: OpenBatch, draft: Draft) -> Bool {
+  batch.is_threatened_by(draft)
+    or @waiting_for(draft.id()).any(note => batch.is_threatened_by(note.prepared.draft))
 }
 
 fn Desk.waiting_for(self, id: Str) -> [Arrival] { @waiting.get(id) else [] }
 
 // A credit note whose invoice hasn't come reserves nothing, since it may wait for ever.
-fn Desk.hold(edit self, invoice_id: Str, take note: Arrival, edit reservations: Reservations) {
+fn Desk.hold(edit self, invoice_id: Str, take note: Arrival, edit batch: OpenBatch) {
   proved require @book.can_decide(note.prepared)
 
-  if @book.find(invoice_id) is not none {
-    reservations.invoice_by_id[note.prepared.draft.id()] = invoice_id
-  }
-
+  if @book.find(invoice_id) is not none { batch.reserve_id(note, invoice_id) }
   @waiting.get_or_insert(invoice_id, []).push(note)
+}
+
+// What the batch that's being filled means for later drafts, until its outcomes are known.
+type OpenBatch {
+  reserved_ids: Map<Text, Text> = Map(),  // to the id of the invoice that each one's note waits for
+  rounded_invoices: Set<Text> = Set(),    // It has a credit note on each, whose VAT is rounded.
+}
+
+fn OpenBatch.add(edit self, document: Document, waiting_notes: [Arrival]) {
+  if rounded_credit(document) is some(note) { @rounded_invoices.add(note.invoice) }
+  for note in waiting_notes { @reserve_id(note, document.draft.id()) }
+}
+
+// The credit note waits only for this batch. One draft at a time, it would have had its turn
+// already, so no later draft may take its id.
+fn OpenBatch.reserve_id(edit self, note: Arrival, invoice_id: Str) {
+  @reserved_ids[note.prepared.draft.id()] = invoice_id
+}
+
+// A credit note on the same invoice is no threat, since it waits behind the one that has the id.
+fn OpenBatch.is_threatened_by(self, draft: Draft) -> Bool {
+  @reserved_ids.get(draft.id()) is some(invoice_id) and not draft.is_credit_on(invoice_id)
+}
+
+// Which way a credit note's VAT rounds depends on the invoice's other rounded ones, and one in this
+// batch may yet be cancelled.
+fn OpenBatch.could_change_vat_of(self, document: Document) -> Bool {
+  rounded_credit(document) is some(note) and @rounded_invoices.has(note.invoice)
+}
+
+// Returns none unless it's a credit note whose VAT has to be rounded.
+fn rounded_credit(document: Document) -> Credit? {
+  note = try document.draft.credit()
+  if money.needs_rounding(document.amounts.net, document.vat_percent) { note } else { none }
 }
 
 // The office's book has the record's document, with the record's outcome.
