@@ -4,6 +4,25 @@ import tasks
 import ./book { Book, Document, Entry }
 import ./register { Failure, Patience, Record, Register }
 
+// The register never said what it holds. What the user should do then depends on the command.
+pub data NoAnswer {}
+
+pub type Mismatch =
+  | not_in_journal(number: Text)
+  | not_in_register(number: Text)
+  | other_outcome(number: Text)
+
+pub fn Mismatch.message(self) -> Text {
+  match self {
+    :not_in_journal(number) =>
+      "the journal lacks the register's {number}; is the journal an old copy?"
+    :not_in_register(number) =>
+      "the register lacks the journal's {number}; is the register an old copy?"
+    :other_outcome(number) => "the register and the journal have different outcomes for {number}; "
+      + "is one from another copy of the folder?"
+  }
+}
+
 // The journal has each of the register's documents, and the register holds each settled number. It
 // may have any of the pending ones.
 spec fn agree(books: Map<Text, Book>, records: [Record]) -> Bool {
@@ -48,7 +67,7 @@ fn ask_for_records(patience: Patience) -> List<Record> {
     }
   }
 
-  fail Failure.out_of_reach
+  fail NoAnswer {}
 }
 
 fn compare(books: Map<Text, Book>, records: [Record]) {
@@ -57,7 +76,7 @@ fn compare(books: Map<Text, Book>, records: [Record]) {
   // The highest number shows how far the register has got.
   unknown = records.filter(record => not has_document(books, record.document))
   if unknown.max_by(record => record.document.number) is some(last) {
-    fail Failure.not_in_journal(last.document.full_number())
+    fail Mismatch.not_in_journal(last.document.full_number())
   }
 
   var positions = Map<Text, Size>()
@@ -69,8 +88,10 @@ fn compare(books: Map<Text, Book>, records: [Record]) {
 
       outcome = entry.outcome else continue
       number = entry.document.full_number()
-      held = records[positions.get(number) else fail Failure.not_in_register(number)]
-      if held != Record { document: entry.document, outcome } { fail Failure.other_outcome(number) }
+      held = records[positions.get(number) else fail Mismatch.not_in_register(number)]
+      if held != Record { document: entry.document, outcome } {
+        fail Mismatch.other_outcome(number)
+      }
     }
   }
 }

@@ -36,7 +36,7 @@ test "it asks again after silence, until it runs out of tries" with Register = F
   check_with_register(Map(), Patience { timeout: 1s, tries: 2 })
 
   Register.all_records.answer_next(silence)
-  expect check_with_register(Map(), Patience { timeout: 1s, tries: 1 }) fails Failure.out_of_reach
+  expect check_with_register(Map(), Patience { timeout: 1s, tries: 1 }) fails NoAnswer {}
 }
 
 // Two offices each have three numbers in each of two years. Their last two are pending.
@@ -82,7 +82,10 @@ test "any difference in any number stops the run, unless it may just be pending"
   }
 
   var complaint = ""
-  check_with_register(books, Patience { timeout: 1s, tries: 1 }) catch e { complaint = e.message() }
+  check_with_register(books, Patience { timeout: 1s, tries: 1 }) catch Mismatch(e) {
+    complaint = e.message()
+  }
+
   if changed.outcome is none and difference is not :other_document {
     expect complaint == ""
   } else {

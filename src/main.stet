@@ -8,6 +8,7 @@ import cli
 import error
 import io
 import time { YearMonth }
+import ./agreement
 import ./book { Book }
 import ./closing
 import ./desks { BatchSize }
@@ -173,10 +174,12 @@ fn stop(exit: Exit, message: Str) -> Exit {
 fn main() -> u8 {
   options = cli.read<Options>("docnum") catch e { return cli.report(e) }
   exit = match options.command {
-    :issue(issue_options) => issue(issue_options)
+    :issue(issue_options) => issue(issue_options) catch agreement.NoAnswer(_) {
+      stop(:unsettled, "the register doesn't answer; run again with the same drafts")
+    }
     :journal(folder) => print_journal(folder.path())
     :vat(folder, office, month) => print_vat(folder.path(), load_book(folder.path(), office), month)
-    :close(close_options) => close_month(close_options) catch register.Failure.out_of_reach {
+    :close(close_options) => close_month(close_options) catch agreement.NoAnswer(_) {
       stop(:unsettled, "the register doesn't answer, so nothing was closed")
     }
   } catch failure {
@@ -185,6 +188,7 @@ fn main() -> u8 {
       error.Error(e) => stop(:cannot_run, e.operator_message())
       NotFound(e) => stop(:cannot_run, e.message())
       closing.Refusal(e) => stop(:needs_attention, e.message())
+      agreement.Mismatch(e) => stop(:unsettled, e.message())
       register.Failure(e) => stop(:unsettled, e.message())
       worker.Interrupted(_) => stop(:unsettled, "the work was interrupted")
     }

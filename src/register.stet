@@ -24,28 +24,13 @@ pub type Tries = Int where it >= 1
 pub data Patience { timeout: Duration, tries: Tries }
 
 // After any of these, the numbers that were pending still are.
-pub type Failure =
-  | out_of_reach
-  | gave_up(number: Text)
-  | conflict(number: Text)
-  | not_in_journal(number: Text)
-  | not_in_register(number: Text)
-  | other_outcome(number: Text)
-  | broken(Text)
-  | interrupted
+pub type Failure = gave_up(number: Text) | conflict(number: Text) | broken(Text) | interrupted
 
 pub fn Failure.message(self) -> Text {
   match self {
-    :out_of_reach => "the register doesn't answer; run again with the same drafts"
     :gave_up(number) => "the register hasn't confirmed {number}; run again with the same drafts"
     :conflict(number) =>
       "the register has a different document under {number}; is the journal an old copy?"
-    :not_in_journal(number) =>
-      "the journal lacks the register's {number}; is the journal an old copy?"
-    :not_in_register(number) =>
-      "the register lacks the journal's {number}; is the register an old copy?"
-    :other_outcome(number) => "the register and the journal have different outcomes for {number}; "
-      + "is one from another copy of the folder?"
     :broken(why) => "the register has failed: {why}"
     :interrupted => "a call to the register was interrupted"
   }
