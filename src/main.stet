@@ -10,10 +10,11 @@ import io
 import time { YearMonth }
 import ./agreement
 import ./book { Book }
+import ./calendar { today_in_estonia }
 import ./closing
 import ./desks { BatchSize }
 import ./drafts { Office }
-import ./journal
+import ./journal { Journal }
 import ./register { Patience, Register, Tries }
 import ./report
 import ./simulated_register { Behavior, Chance, Clerk, Connection }
@@ -97,28 +98,83 @@ fn NotFound.message(self) -> Text {
 fn issue(options: Issue) -> Exit {
   folder = options.folder.path()
   (saved, books) = journal.open(folder)
-  behavior = Behavior {
-    silence_percent: options.silence,
-    seed: options.seed,
-    refused_clients: options.refuse,
+  run_with_register(:issue(options), folder, saved, books) catch agreement.NoAnswer(_) {
+    stop(:unsettled, "the register doesn't answer; run again with the same drafts")
   }
+}
+
+fn close_month(options: Close) -> Exit {
+  (folder, office, month) = (options.folder.path(), options.office, options.month)
+
+  // Opening a journal creates or rewrites its files, which a mistyped folder or office mustn't do.
+  _ = load_book(folder, office)
+
+  // That first look took no lock, so the files may have been replaced since.
+  (saved, books) = journal.open(folder)
+  office_book = books.get(office) else fail NotFound.office(office)
+  if office_book.is_closed(month) { return print_vat(folder, office_book, month) }
+
+  run_with_register(:close(options), folder, saved, books) catch agreement.NoAnswer(_) {
+    stop(:unsettled, "the register doesn't answer, so nothing was closed")
+  }
+}
+
+// The commands that call the register. A closure won't do for one, since it wouldn't see the `with`
+// in `run_with_register`.
+type Job = issue(Issue) | close(Close)
+
+fn run_with_register(
+  job: Job,
+  folder: Path,
+  take saved: Journal,
+  take books: Map<Text, Book>,
+) -> Exit {
+  proved require book.are_filed_by_office(books)
+
+  :issue(Issue { timeout, tries, delay, silence, seed, .. })
+    | :close(Close { timeout, tries, delay, silence, seed, .. }) = job
+  refused_clients: List<Text> = if job is :issue(options) { options.refuse } else { [] }
+  behavior = Behavior { silence_percent: silence, seed, refused_clients }
+  patience = Patience { timeout, tries }
+
+  with Clerk = simulated_register.open(folder, behavior), Register = Connection { delay } {
+    match job {
+      :issue(options) => run_worker(options, saved, books, patience)
+      :close(Close { office, month, today, .. }) => {
+        closing.close(
+          edit saved,
+          edit books,
+          office,
+          month,
+          today else today_in_estonia(),
+          patience,
+        )
+        print_vat(folder, books[office], month)
+      }
+    }
+  }
+}
+
+fn run_worker(
+  options: Issue,
+  take saved: Journal,
+  take books: Map<Text, Book>,
+  patience: Patience,
+) -> Exit {
+  proved require book.are_filed_by_office(books)
 
   settings = worker.Settings {
     batch_size: options.batch,
     connections: options.connections,
-    patience: Patience { timeout: options.timeout, tries: options.tries },
+    patience,
     today: options.today,
   }
 
   var exit = Exit.done
-  with Clerk = simulated_register.open(folder, behavior) {
-    with Register = Connection { delay: options.delay } {
-      worker.run(saved, books, options.drafts?.path(), settings, notices => {
-        if notices.any(notice => notice.needs_attention()) { exit = :needs_attention }
-        io.write_stdout(notices.map(notice => "{notice.message()}\n").join(""))
-      })
-    }
-  }
+  worker.run(saved, books, options.drafts?.path(), settings, notices => {
+    if notices.any(notice => notice.needs_attention()) { exit = :needs_attention }
+    io.write_stdout(notices.map(notice => "{notice.message()}\n").join(""))
+  })
 
   exit
 }
@@ -139,31 +195,11 @@ fn print_journal(folder: Path) -> Exit {
 }
 
 fn print_vat(folder: Path, office_book: Book, month: YearMonth) -> Exit {
+  // A month that's printed as closed may be declared, so a power cut mustn't undo its closing. An
+  // open month promises nothing, and needn't wait for the disk.
   if office_book.is_closed(month) { journal.sync(folder) }
   io.write_stdout(vat.render(office_book, month))
   :done
-}
-
-fn close_month(options: Close) -> Exit {
-  (folder, office, month) = (options.folder.path(), options.office, options.month)
-
-  // Opening a journal creates or rewrites its files, which a mistyped folder or office mustn't do.
-  _ = load_book(folder, office)
-
-  var (saved, books) = journal.open(folder)
-  if not books.has(office) { fail NotFound.office(office) }
-  if not books[office].is_closed(month) {
-    behavior = Behavior { silence_percent: options.silence, seed: options.seed }
-    patience = Patience { timeout: options.timeout, tries: options.tries }
-    today = options.today else worker.today_in_estonia()
-    with Clerk = simulated_register.open(folder, behavior) {
-      with Register = Connection { delay: options.delay } {
-        closing.close(edit saved, edit books, office, month, today, patience)
-      }
-    }
-  }
-
-  print_vat(folder, books[office], month)
 }
 
 fn stop(exit: Exit, message: Str) -> Exit {
@@ -174,14 +210,10 @@ fn stop(exit: Exit, message: Str) -> Exit {
 fn main() -> u8 {
   options = cli.read<Options>("docnum") catch e { return cli.report(e) }
   exit = match options.command {
-    :issue(issue_options) => issue(issue_options) catch agreement.NoAnswer(_) {
-      stop(:unsettled, "the register doesn't answer; run again with the same drafts")
-    }
+    :issue(issue_options) => issue(issue_options)
     :journal(folder) => print_journal(folder.path())
     :vat(folder, office, month) => print_vat(folder.path(), load_book(folder.path(), office), month)
-    :close(close_options) => close_month(close_options) catch agreement.NoAnswer(_) {
-      stop(:unsettled, "the register doesn't answer, so nothing was closed")
-    }
+    :close(close_options) => close_month(close_options)
   } catch failure {
     match failure {
       io.Error(e) => stop(:cannot_run, "{e}")

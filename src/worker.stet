@@ -4,16 +4,14 @@ import io
 import queue { Queue }
 import tasks
 import time
-import zone
 import ./agreement
 import ./book { Book }
+import ./calendar { today_in_estonia }
 import ./desks { BatchSize, Desks }
 import ./intake { Intake }
 import ./journal { Event, Journal }
 import ./notices { Notice }
 import ./register { Batch, Patience, Receipt }
-
-const estonia = zone.parse_posix("EET-2EEST,M3.5.0/3,M10.5.0/4") else panic("that's a valid zone")
 
 // The reader waits while the coordinator has this much news to catch up on.
 const inbox_size = 64
@@ -101,8 +99,6 @@ pub fn run<E>(
     })
   })
 }
-
-pub fn today_in_estonia() -> time.Date { estonia.to_local(Clock.now()).date }
 
 fn send<T: Owned>(to: fn(take queue.Request<T>) -> queue.Response<T>, take item: T) {
   if not queue.put(to, item) { fail Interrupted {} }
