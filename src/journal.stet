@@ -9,6 +9,9 @@ import ./book { Book, Document, Outcome }
 
 const log_name = "journal"
 
+// The log keeps these two files, which a new worker creates in this order.
+const file_names: List<Text> = ["{log_name}.0", "{log_name}.1"]
+
 // A batch is saved as `numbered` before the register hears of it. So after a crash, the journal
 // knows every number that the register might hold. The order of events says which invoices are
 // late.
@@ -60,13 +63,13 @@ fn read_books(folder: Path) -> Map<Text, Book> {
 // Returns the names of those of its two files that aren't there. It looks for them in the opposite
 // order to that in which a new worker creates them, so that the answer was true at some moment.
 pub fn missing_files(folder: Path) -> List<Text> {
-  ["{log_name}.1", "{log_name}.0"].filter(name => io.stat("{folder}/{name}") is none)
+  file_names.reversed().filter(name => io.stat("{folder}/{name}") is none)
 }
 
 // Returns once all that has been read is on disk. A writer that's killed before its sync leaves
 // events that can be read, and that a power cut would still undo.
 pub fn sync(folder: Path) {
-  for file in 0..2 { io.sync("{folder}/{log_name}.{file}") }
+  for name in file_names { io.sync("{folder}/{name}") }
 }
 
 // Returns once the events are on disk.

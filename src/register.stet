@@ -36,6 +36,13 @@ pub fn Failure.message(self) -> Text {
   }
 }
 
+// One office's numbered documents, which go to the register together.
+pub data Batch {
+  office: Text,
+  documents: List<Document>,
+  is_resumed: Bool = false,  // An earlier run numbered it, and may have submitted it.
+}
+
 // What the register has recorded for each of a batch's documents. Only `settle` makes one.
 pub type Receipt { pub readonly office: Text, pub readonly records: List<Record> }
 
@@ -191,10 +198,4 @@ fn Slot.take_answer(edit self, answer: Answer) -> Bool {
   }
 
   true
-}
-
-pub data Batch {
-  office: Text,
-  documents: List<Document>,
-  is_resumed: Bool = false,  // An earlier run numbered it, and may have submitted it.
 }

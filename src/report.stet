@@ -65,8 +65,7 @@ fn series_rows(entries: [Entry], office_book: Book) -> List<List<Text>> {
     invariant rows.size == at and every done in 0..at { is_row_for(rows[done], entries, done) }
 
     change = change_from(entry)
-    running.net += change.net
-    running.vat += change.vat
+    running.add(change)
 
     document = entry.document
     amounts = if entry.outcome is some(:issued) { cells(change) } else { ["", "", ""] }

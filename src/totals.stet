@@ -5,6 +5,11 @@ import ./money { Amounts }
 // In cents. A year's documents can add up to more than any one may hold.
 pub data Totals { net: i128 = 0, vat: i128 = 0 }
 
+pub fn Totals.add(edit self, change: Totals) {
+  @net += change.net
+  @vat += change.vat
+}
+
 // In cents: the invoices that have been issued, less the credit notes.
 spec fn billed(entries: [Entry], part: fn(Amounts) -> Int) -> Int {
   entries.sum(entry => match (entry.outcome, entry.document.draft) {

@@ -91,12 +91,7 @@ fn add_up(entries: [Entry]) -> Totals {
   claim result.net == billed_net(entries) and result.vat == billed_vat(entries)
 
   var sum = Totals {}
-  for entry in entries {
-    change = change_from(entry)
-    sum.net += change.net
-    sum.vat += change.vat
-  }
-
+  for entry in entries { sum.add(change_from(entry)) }
   sum
 }
 

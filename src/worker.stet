@@ -79,8 +79,11 @@ pub fn run<E>(
             batches = coordinator.number_batches(settings)
             journal.save(replace(edit coordinator.unsaved, []))
             for batch in batches { send(outbox, batch) }
+
+            is_finished = coordinator.is_finished()
+            if is_finished { coordinator.desks.reject_waiting() }
             tell(coordinator.desks.take_notices())
-            if coordinator.is_finished() { return queue.close(outbox) }
+            if is_finished { return queue.close(outbox) }
 
             :ok(all_news) = queue.pop_many(inbox, inbox_size) else fail Interrupted {}
             for news in take all_news { coordinator.hear(news) }
@@ -149,7 +152,6 @@ fn Coordinator.number_batches(edit self, settings: Settings) -> List<Batch> {
     batches.push(batch)
   }
 
-  if @is_finished() { @desks.reject_waiting() }
   batches
 }
 
