@@ -140,16 +140,10 @@ fn run_with_register(
   with Clerk = simulated_register.open(folder, behavior), Register = Connection { delay } {
     match job {
       :issue(options) => run_worker(options, saved, books, patience)
-      :close(Close { office, month, today, .. }) => {
-        closing.close(
-          edit saved,
-          edit books,
-          office,
-          month,
-          today else today_in_estonia(),
-          patience,
-        )
-        print_vat(folder, books[office], month)
+      :close(options) => {
+        today = options.today else today_in_estonia()
+        closing.close(edit saved, edit books, options.office, options.month, today, patience)
+        print_vat(folder, books[options.office], options.month)
       }
     }
   }
