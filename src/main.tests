@@ -1,7 +1,6 @@
 // These tests run the real main on a simulated machine, whose date is 2027-03-01.
 import tasks
-import server/scenarios { CommandResult, power_loss, remove_file, run_command }
-import ./backups { back_up }
+import server/scenarios { CommandResult, power_loss, run_command }
 import ./commands { refusal, start_worker }
 import ./samples { credit_line, deed, invoice_line, reversal_line }
 
@@ -144,56 +143,6 @@ test "workers that start together never share a number" with scenarios {
     runs = simulate(only: [], () => tasks.map_index(3, _ => run_command(command)))
     expect runs.sum(run => run.stdout.count("issued")) == 2
     expect printed_numbers() == all_three
-  })
-}
-
-test "a journal that's older than the register stops the worker" with scenarios {
-  with_tool(() => {
-    expect run_command("issue books", input: invoice_line("a")).exit_code == 0
-    for ending in ["0", "1", "end"] { remove_file("books/journal.{ending}") }
-
-    stale = run_command("issue books", input: invoice_line("b") + invoice_line("a"))
-    expect stale.exit_code == 3 and stale.stdout == ""
-    expect stale.stderr.contains("the journal lacks the register's TLN-2027-00001")
-  })
-}
-
-test "an old journal doesn't bill or credit again in the new year's series" with scenarios {
-  with_tool(() => {
-    _ = run_command("issue books --today 2026-12-30", input: invoice_line("a"))
-    old_journal = back_up(:journal)
-    lines = invoice_line("b") + credit_line("x", "a", "100")
-    expect run_command("issue books --today 2026-12-31", input: lines).exit_code == 0
-
-    old_journal.restore()
-    stale = run_command("issue books --today 2027-01-02", input: lines)
-    expect stale.stdout == "" and stale.exit_code == 3
-  })
-}
-
-test "after a run on an old journal, the current one still works for every office" with scenarios {
-  with_tool(() => {
-    _ = run_command("issue books", input: invoice_line("a"))
-    old_journal = back_up(:journal)
-    _ = run_command("issue books", input: invoice_line("b"))
-    current_journal = back_up(:journal)
-
-    old_journal.restore()
-    _ = run_command("issue books", input: invoice_line("c", office: "TRT"))
-    current_journal.restore()
-    expect run_command("issue books", input: invoice_line("d", office: "TRT"))
-      == CommandResult { stdout: "issued TRT-2027-00001, invoice d, 124.00 EUR\n" }
-  })
-}
-
-test "a register that has lost an invoice isn't sent its credit note" with scenarios {
-  with_tool(() => {
-    no_register = back_up(:register)
-    _ = run_command("issue books", input: invoice_line("a"))
-
-    no_register.restore()
-    ran = run_command("issue books", input: credit_line("x", "a", "5"))
-    expect ran.stdout == "" and ran.exit_code == 3
   })
 }
 

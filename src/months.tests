@@ -2,27 +2,9 @@
 import server/scenarios {
   CommandResult, check_all_or_nothing, check_concurrent, power_loss, run_command,
 }
-import ./backups { Kept, all_files, back_up }
-import ./commands { refusal, start_worker }
-import ./main
+import ./backups { all_files }
+import ./commands { december, refusal, start_worker, with_december_invoice, with_empty_folder }
 import ./samples { credit_line, deed, invoice_line }
-
-// The folder `books` starts with an invoice for a service in December 2026.
-fn with_december_invoice(scene: fn()) {
-  scenarios.run(main.main, autostart: false, () => {
-    expect run_command("issue books --today 2026-12-30", input: invoice_line("a")).exit_code == 0
-    scene()
-  })
-}
-
-fn december(state: Str) -> CommandResult {
-  CommandResult {
-    stdout: "TLN 2026-12: {state}\n"
-      + "TLN-2026-00001, 24%, net 100.00, VAT 24.00\n"
-      + "at 24%: net 100.00, VAT 24.00\n"
-      + "total: net 100.00, VAT 24.00\n",
-  }
-}
 
 test "vat changes no file, and works while a worker keeps close out" with scenarios {
   with_december_invoice(() => {
@@ -118,9 +100,7 @@ test "a pending number stops only the closings that would hold it, until it's se
   })
 }
 
-test "nothing is closed if the register is silent, or it or the journal is an old copy"
-    with scenarios {
-  kept = each(Kept.all)
+test "nothing is closed if the register is silent" with scenarios {
   with_december_invoice(() => {
     silent = run_command(
       "close books TLN 2026-12 --silence 100 --tries 2 --timeout 5s --delay 0s --seed 1"
@@ -128,19 +108,11 @@ test "nothing is closed if the register is silent, or it or the journal is an ol
     expect silent.exit_code == 3 and silent.stdout == "" and silent.stderr.count("no answer") == 2
     expect silent.stderr.ends_with("docnum: the register doesn't answer, so nothing was closed\n")
     expect run_command("vat books TLN 2026-12") == december("open")
-
-    backup = back_up(kept)
-    _ = run_command("issue books", input: invoice_line("a", office: "TRT"))
-    backup.restore()
-    stale = run_command("close books TLN 2026-12")
-    expect stale.exit_code == 3 and stale.stdout == ""
-    expect stale.stderr.ends_with("is the {kept.name} an old copy?\n")
-    expect run_command("vat books TLN 2026-12") == december("open")
   })
 }
 
 test "a declared month stays as it was, and what comes later counts in the next" with scenarios {
-  scenarios.run(main.main, autostart: false, () => {
+  with_empty_folder(() => {
     a1 = deed("a1", "2026-12-29", "100.02")
     first = run_command(
       "issue books --today 2026-12-30 --refuse Nobody",

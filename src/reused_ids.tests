@@ -1,6 +1,6 @@
 // Sends the real main invoices whose ids are in use, and credit notes that name those ids.
 import server/scenarios { CommandResult, run_command }
-import ./main
+import ./commands { with_empty_folder }
 import ./samples { credit_line, deed, reversal_line }
 
 fn credit(id: Str, invoice_id: Str, price: Str) -> Text {
@@ -15,7 +15,7 @@ fn peeters_17() -> Text { deed("17", "2027-01-05", "100", "Peeter Kask") }
 
 // The folder `books` starts with the invoices 17, 18 and 19 of 2026, and a credit note on 18.
 fn with_last_year(scene: fn()) {
-  scenarios.run(main.main, autostart: false, () => {
+  with_empty_folder(() => {
     lines = maris_17()
       + deed("18", "2026-03-05", "200", "Jaan Mets")
       + deed("19", "2026-03-05", "40", "Anu Lepp")

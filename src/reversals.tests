@@ -1,6 +1,6 @@
 // Reverses invoices with the real main, on a simulated machine.
 import server/scenarios { CommandResult, run_command }
-import ./main
+import ./commands { with_empty_folder }
 import ./samples { credit_line, invoice_line, reversal_line }
 
 fn reversal(id: Str, invoice_id: Str, reason: Str = "Wrong client") -> Text {
@@ -8,7 +8,7 @@ fn reversal(id: Str, invoice_id: Str, reason: Str = "Wrong client") -> Text {
 }
 
 test "a reversal is issued, repeated, declared and printed as a credit note is" with scenarios {
-  scenarios.run(main.main, autostart: false, () => {
+  with_empty_folder(() => {
     a1 = `{"type":"invoice","office":"TLN1","id":"a1","client":"Mari Tamm","service_date":"2025-06-30","items":[{"description":"Deed of sale","price":319.5},{"description":"Copy","price":3.69,"quantity":2}]}`
     a2 = `{"type":"invoice","office":"TLN1","id":"a2","client":"Liis Saar","service_date":"2026-12-09","items":[{"description":"Power of attorney","price":32.55}]}`
     r1 = reversal("r1", "a2")
@@ -91,7 +91,7 @@ test "a reversal is issued, repeated, declared and printed as a credit note is" 
 
 test "a partly credited invoice isn't reversed, and a credit note for the rest clears it"
     with scenarios {
-  scenarios.run(main.main, autostart: false, () => {
+  with_empty_folder(() => {
     lines = invoice_line("a", "0.04") + credit_line("x", "a", "0.02") + reversal_line("r", "a")
     ran = run_command("issue books --batch {each(1, 100)}", input: lines)
     expect ran.exit_code == 1 and ran.stdout == """

@@ -1,7 +1,7 @@
 // Compares the program with the plain model.
 import server/scenarios { CommandResult, run_command }
 import ./backups { Kept, back_up }
-import ./main
+import ./commands { with_empty_folder }
 import ./plain_model { Conditions, Model, Numbered, Sample, euros, verdicts_in }
 
 // With so few of each, drafts often meet.
@@ -144,7 +144,7 @@ fn History.check_run(edit self, run: Run, seed: u8) {
 test "batches and silences change nothing but the order of the numbers" (runs: Runs, seed: u8)
     with scenarios {
   set_time_limit(120s)
-  scenarios.run(main.main, autostart: false, () => {
+  with_empty_folder(() => {
     var history = History {}
     for run in runs { history.check_run(run, seed) }
     check_journal(history.model, history.told)
@@ -154,7 +154,7 @@ test "batches and silences change nothing but the order of the numbers" (runs: R
 test "a run that keeps being stopped and repeated ends with the same documents" (run: Run, seed: u8)
     with scenarios {
   set_time_limit(120s)
-  scenarios.run(main.main, autostart: false, () => {
+  with_empty_folder(() => {
     drafts = History {}.drafts_for(run)
     var told = List<Text>(), attempt = 0
     loop {
@@ -183,7 +183,7 @@ test "a restored journal or register is used only if it lacks no number, and doe
   seed: u8,
 ) with scenarios {
   set_time_limit(120s)
-  scenarios.run(main.main, autostart: false, () => {
+  with_empty_folder(() => {
     var history = History {}
     for run in before_backup { history.check_run(run, seed) }
     backup = back_up(kept)
@@ -230,7 +230,7 @@ fn History.expected_vat(self, office: Str, month: Str) -> Text {
 test "each month has the model's VAT, and a closed one never changes" (rounds: Rounds, seed: u8)
     with scenarios {
   set_time_limit(120s)
-  scenarios.run(main.main, autostart: false, () => {
+  with_empty_folder(() => {
     var history = History {}, declared = Map<(Text, Month), Text>()
     for round in rounds {
       history.check_run(round.run, seed)
@@ -260,7 +260,7 @@ test "an id that's used again stops just the credit notes that the model stops" 
   seed: u8,
 ) with scenarios {
   set_time_limit(120s)
-  scenarios.run(main.main, autostart: false, () => {
+  with_empty_folder(() => {
     var history = History {}
     for round in rounds {
       history.check_run(round.run.on_one_id(), seed)
