@@ -2,35 +2,35 @@ import ./book { Outcome }
 import ./fake_register { FakeRegister }
 import ./samples { document, record }
 
-// Compares a book in which only `c` is pending with a register that has its earlier numbers, and
-// ends with that document.
-fn verdict(last_id: Str, last_number: Size) -> Text {
+// Compares a book of `a`, `b` and `c`, of which only `c` is pending, with a register that holds
+// those ids, numbered from 1.
+fn verdict(held_ids: Str) -> Text {
   var tallinn = Book.new("TLN")
   for at, id in ["a", "b", "c"] { tallinn.add(document(id, at + 1)) }
   tallinn.settle(:issued)
   tallinn.settle(:cancelled("refused"))
 
-  documents = tallinn.entries[..last_number - 1].map(entry => entry.document)
-    + [document(last_id, last_number)]
-  records = documents.map(held => Record {
-    document: held,
-    outcome: if held.number == 2 { :cancelled("refused") } else { :issued },
-  })
+  var records = List<Record>()
+  for at, id in held_ids.words().list() {
+    outcome: Outcome = if at == 1 { :cancelled("refused") } else { :issued }
+    records.push(Record { document: document(id, at + 1), outcome })
+  }
 
   compare(Map.of_pairs([("TLN", tallinn)]), records) catch e { return e.message().cut(';').0 }
   "they agree"
 }
 
 test verdict {
-  "a", 1 => "the register lacks the journal's TLN-2027-00002"
-  "b", 2 => "they agree"
-  "c", 3 => "they agree"
-  "d", 3 => "the journal lacks the register's TLN-2027-00003"
-  "d", 4 => "the journal lacks the register's TLN-2027-00004"
-  "c", 4 => "the journal lacks the register's TLN-2027-00004"
+  "a"       => "the register lacks the journal's TLN-2027-00002"
+  "a b"     => "they agree"
+  "a b c"   => "they agree"
+  "a b d"   => "the journal lacks the register's TLN-2027-00003"
+  "a b c d" => "the journal lacks the register's TLN-2027-00004"
+  "a b c c" => "the journal lacks the register's TLN-2027-00004"
 }
 
-test "it asks again after silence, until it runs out of tries" with Register = FakeRegister {} {
+test "the opening question is asked again after silence, until the tries run out"
+    with Register = FakeRegister {} {
   silence: Register.all_records = each(:timed_out, :malformed)
   Register.all_records.answer_next(silence)
   check_with_register(Map(), Patience { timeout: 1s, tries: 2 })

@@ -144,7 +144,7 @@ test "closing a month closes the earlier ones, and never opens a later one" {
   expect not book.is_closed(month("2027-02"))
 }
 
-test "nothing is dated in a closed month, and other rejections and repeats are as before" {
+test "nothing is dated in a closed month, but a repeat or another fault is told first" {
   var book = book_with_invoice()
   :number(earlier) = book.decide(invoice("b"), date("2027-01-31")) else panic("it's good")
   book.close(month("2027-01"))

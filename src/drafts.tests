@@ -98,7 +98,7 @@ test "an id may have plain spaces inside it, and nothing else that's invisible" 
     == if is_allowed { "nothing" } else { look_alike }
 }
 
-test "an id with a control character keeps that message" {
+test "an id with a control character is told of that, and isn't called a look-alike" {
   expect problem_after(`"a"`, each(`"a\t"`, `"a\u2028"`, `"\u200ea"`))
     == `"id": must not be blank or have control characters`
 }

@@ -36,7 +36,7 @@ test "a refused document's number is cancelled, and the others stand" {
   expect Register.records["TLN-2027-00002"].outcome == refusal
 }
 
-test "after silence it asks, and sends again only what's missing" {
+test "after silence the register is asked, and only what it lacks is sent again" {
   batch = batch_for(["Mari", "Jaan", "Kati"])
   Register.records["TLN-2027-00002"] = Record { document: batch.documents[1], outcome: :issued }
   Register.call.answer_next(each(:timed_out, :malformed, :answered([])))
@@ -57,7 +57,7 @@ test "a document that gets there before its cancellation is issued" {
   expect settle(batch, patience).outcomes() == [:issued]
 }
 
-test "it gives up on a register that answers questions and loses every submission" {
+test "a batch is given up if the register answers questions and loses every submission" {
   for _ in 0..2 {
     Register.call.answer_next(:timed_out)
     Register.call.answer_next(:answered([:holds_nothing]))

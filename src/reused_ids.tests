@@ -67,7 +67,8 @@ test "after an invoice is rejected for its id, the one that has the id isn't cre
   })
 }
 
-test "a credit note that's a repeat, or whose own id is in use, is still told so" with scenarios {
+test "a credit note on a reused id is told first if it's a repeat, or its own id is in use"
+    with scenarios {
   with_last_year(() => {
     expect issue([
       deed("18", "2027-01-05", "80", "Liis Saar"),
@@ -87,7 +88,7 @@ test "a credit note that's a repeat, or whose own id is in use, is still told so
   })
 }
 
-test "other ids, and that id in other offices, can still be credited" with scenarios {
+test "a reused id stops no credit note on another id, or in another office" with scenarios {
   with_last_year(() => {
     expect issue([peeters_17(), reversal("r19", "19")], "--delay 200ms") == printed(1, [
       in_use(1, "TLN1-2026-00001"),
@@ -106,7 +107,8 @@ test "other ids, and that id in other offices, can still be credited" with scena
   })
 }
 
-test "a credit note on an earlier line is issued, even if it's still waiting" with scenarios {
+test "a credit note that comes before its invoice's id is reused is issued, even if it waits"
+    with scenarios {
   with_last_year(() => {
     lines = [
       credit("early", "20", "1"),
@@ -127,7 +129,7 @@ test "a credit note on an earlier line is issued, even if it's still waiting" wi
   })
 }
 
-test "an invoice that has another fault too stops no credit note" with scenarios {
+test "an invoice with a reused id and another fault too stops no credit note" with scenarios {
   faulty = each(
     deed("17", "2027-01-10", "100", "Peeter Kask"),
     deed("17", "2023-12-31", "100", "Peeter Kask"),
@@ -140,7 +142,7 @@ test "an invoice that has another fault too stops no credit note" with scenarios
   })
 }
 
-test "a fault in a credit note's own fields is told first" with scenarios {
+test "a credit note on a reused id is told first of a fault in its own fields" with scenarios {
   with_last_year(() => {
     blank = reversal_line("r17", "17", "TLN1", reason: "\u{200b}")
     expect issue([peeters_17(), blank, credit("c17", "17", "0")]).stdout.lines().sorted() == [

@@ -68,7 +68,7 @@ test "any five drafts fare as they would one at a time" {
   check_any_five(choices(), each("nobody's", "c"))
 }
 
-test "so do reversals, among credit notes and invoices that want their ids" {
+test "reversals and the drafts that want their ids fare as they would one at a time" {
   set_time_limit(120s)
   all = [
     invoice("a"),
@@ -82,7 +82,7 @@ test "so do reversals, among credit notes and invoices that want their ids" {
   check_any_five(all, each("nobody's", "c"))
 }
 
-test "so do invoices that share an id, and the credit notes before, between and after them" {
+test "invoices that share an id, and their credit notes, fare as they would one at a time" {
   set_time_limit(120s)
   all = [
     invoice("a"),
