@@ -156,6 +156,13 @@ fn Desk.number_drafts(edit self, today: time.Date, size: BatchSize, edit told: L
 fn Desk.take_turn(edit self, arrival: Arrival, today: time.Date, batch: OpenBatch) -> Verdict {
   proved require @book.can_decide(arrival.prepared)
 
+  // Unless it's a credit note that has to wait, the draft fares just as `decide` says.
+  claim (result is :wait(id) and book.credits(arrival.prepared.draft, id))
+    or (last Desk.decide(_, asked, date) returned verdict
+      and asked == arrival
+      and date == today
+      and verdict == result)
+
   note = arrival.prepared.draft.credit() else return @decide(arrival, today)
 
   // An invoice's credit notes keep their order, so the earlier ones are the ones that fit.
