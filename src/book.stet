@@ -440,7 +440,7 @@ pub fn Book.decide(self, prepared: Prepared, today: time.Date) -> Decision {
 }
 
 // Says what should happen to a draft that has no flaw, if its id is free.
-fn Book.decide_as_new(self, prepared: Prepared, today: time.Date) -> Decision {
+inline fn Book.decide_as_new(self, prepared: Prepared, today: time.Date) -> Decision {
   decision = if prepared.draft.credit() is some(note) {
     @decide_credit_note(prepared, note.invoice, today)
   } else {

@@ -194,7 +194,7 @@ spec fn passes_on(verdict: Verdict, decision: Decision, line: Int) -> Bool {
 // Adds to the book's decision what only this run knows. Once an invoice has been rejected only for
 // its id, a later credit note that names that id may be meant for it. Invoices never wait, so it
 // has had its turn before any later line.
-fn Desk.decide(edit self, arrival: Arrival, today: time.Date) -> Verdict {
+inline fn Desk.decide(edit self, arrival: Arrival, today: time.Date) -> Verdict {
   proved require @book.can_decide(arrival.prepared)
   claim identical(self, Desk { ..old self, reused_ids: @reused_ids })
 
