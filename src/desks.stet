@@ -220,7 +220,7 @@ inline fn Desk.decide(edit self, arrival: Arrival, today: time.Date) -> Verdict 
   }
 
   // A credit note whose own id has a number is told of that first.
-  has_free_id = decision is not :repeat(_) | :reject(:id_in_use(_))
+  has_free_id = decision is not :repeat(_) | :reject(:id_in_use(_) | :only_id_reused(_))
   if has_free_id and @unclear_invoice(arrival) is some(id) {
     reason = "two different invoices have the id {id}, so it isn't clear which to credit"
     return :tell(:rejected(arrival.line, reason))
@@ -259,8 +259,8 @@ fn Desk.hold(edit self, invoice_id: Str, take note: Arrival, edit batch: OpenBat
 
 // What the batch that's being filled means for later drafts, until its outcomes are known.
 type OpenBatch {
-  reserved_ids: Map<Text, Text> = Map(),  // to the id of the invoice that each one's note waits for
-  rounded_invoices: Set<Text> = Set(),    // It has a credit note on each, whose VAT is rounded.
+  reserved_ids: Map<Text, Text> = Map(),  // from a waiting credit note's id to its invoice's
+  rounded_invoices: Set<Text> = Set(),    // those that it credits with VAT that's rounded
 }
 
 fn OpenBatch.add(edit self, document: Document, waiting_notes: [Arrival]) {
